@@ -20,3 +20,8 @@ pub spec fn scale_of(splits: [Split]) -> Int {
 
 // Writes splits as in "2, 2, 3".
 pub fn list(splits: [Split]) -> Text { splits.map(split => "{split.parts}").join(", ") }
+
+// The splits that a round allows.
+pub type Offer = every_split | tens_only
+
+pub fn Offer.has(self, split: Split) -> Bool { self is :every_split or split is :ten }
