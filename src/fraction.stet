@@ -14,6 +14,12 @@ pub fn Fraction.new(numerator: Int, denominator: Int) -> Fraction {
   Fraction { numerator, denominator }
 }
 
+pub fn Fraction.whole_part(self) -> Int { @numerator / @denominator }
+
+pub fn Fraction.fractional_part(self) -> Fraction {
+  Fraction(@numerator % @denominator, @denominator)
+}
+
 pub spec fn are_equivalent(a: Fraction, b: Fraction) -> Bool {
   a.numerator * b.denominator == b.numerator * a.denominator
 }
