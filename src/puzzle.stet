@@ -23,7 +23,7 @@ pub type Puzzle {
   pub readonly target: Fraction,
   pub readonly shortest: List<Split>?,
 }
-  claim @shortest == route.shortest(@target, @kind.offer)
+  claim route.is_shortest(@shortest, @target, @kind.offer)
   // A target can be reached, unless the player is asked whether it can.
   claim @kind.asks_to_spot or @shortest is not none
 

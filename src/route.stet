@@ -14,23 +14,31 @@ pub spec fn is_offered(route: [Split], offer: Offer) -> Bool {
   every split in route { offer.has(split) }
 }
 
+// The answer is a route that works, if any does, and no other that works is shorter.
+pub spec fn is_shortest(answer: List<Split>?, target: Fraction, offer: Offer) -> Bool {
+  (answer is none or answer is some(best) and is_offered(best, offer) and reaches(best, target))
+    and every other: List<Split> {
+      if is_offered(other, offer) and reaches(other, target) {
+        answer is some(best) and best.size <= other.size
+      }
+    }
+}
+
 // Returns none if the target can't be reached.
 pub fn shortest(target: Fraction, offer: Offer) -> List<Split>? {
-  claim if result is some(best) { is_offered(best, offer) and reaches(best, target) }
+  claim is_shortest(result, target, offer)
 
-  // Whatever route works, one is returned, and it's no longer.
-  claim every other: List<Split> {
-    if is_offered(other, offer) and reaches(other, target) {
-      result is some(best) and best.size <= other.size
+  denominator = target.lowest_terms().denominator
+  prove every other: List<Split> {
+    if reaches(other, target) {
+      scale_of(other) % denominator == 0 and other.size >= splits_needed(denominator)
     }
   } by {
     only_the_denominator_matters(target, other)
-    if reaches(other, target) {
-      takes_enough_splits(target.lowest_terms().denominator, other)
-    }
+    takes_enough_splits(denominator, other)
   }
 
-  route = try route_for(target.lowest_terms().denominator, offer)
+  route = try route_for(denominator, offer)
   proof only_the_denominator_matters(target, route)
   route
 }
