@@ -1,0 +1,86 @@
+// Chooses each target. New material follows the lessons, and while any topic has caused trouble,
+// every other round goes back to one.
+import random
+import ./fraction { Fraction }
+import ./puzzle { Kind, Puzzle, Topic }
+
+data Lesson { kind: Kind, denominators: List<Int> }
+
+// A clean round moves on to the next lesson. After the last, they come in any order.
+const lessons: List<Lesson> = [
+  Lesson { kind: :simple, denominators: [2, 3, 5] },
+  Lesson { kind: :simple, denominators: [4, 6, 10] },
+  Lesson { kind: :simple, denominators: [8, 9, 12] },
+  Lesson { kind: :decimal, denominators: [2, 4, 5, 10] },
+  Lesson { kind: :spot_decimal, denominators: [3, 6, 9] },
+  Lesson { kind: :unreduced, denominators: [2, 3, 4, 5, 6, 10] },
+  Lesson { kind: :spot_decimal, denominators: [2, 4, 5, 8, 12] },
+  Lesson { kind: :mixed, denominators: [2, 3, 4, 5, 6, 8, 12] },
+  Lesson { kind: :spot_any, denominators: [7, 11, 14] },
+  Lesson { kind: :simple, denominators: [12, 15, 16, 18, 20] },
+  Lesson { kind: :improper, denominators: [2, 3, 4, 5, 6, 8, 10] },
+  Lesson { kind: :spot_any, denominators: [3, 4, 5, 13, 15, 18, 21, 22] },
+  Lesson { kind: :decimal, denominators: [8, 20, 25, 40, 50, 100, 200] },
+  Lesson { kind: :spot_decimal, denominators: [7, 11, 12, 15, 16, 20, 25, 40] },
+  Lesson { kind: :simple, denominators: [24, 25, 30, 36, 45, 60] },
+]
+
+// How many clean rounds in a row it takes to settle a topic.
+const rounds_to_settle = 2
+
+pub data Trouble { topic: Topic, rounds_owed: Int }
+
+pub type Coach {
+  rng: random.Rng,
+  lessons_passed: Size = 0,
+  last_target: Fraction? = none,
+  pub readonly troubles: List<Trouble> = [],  // The one that has waited longest is first.
+  pub readonly is_reviewing: Bool = false,    // The last puzzle was chosen from the troubles.
+}
+
+pub fn Coach.new(seed: Int) -> Coach { Coach { rng: random.new(seed) } }
+
+pub spec fn Coach.is_troubled_by(self, topic: Topic) -> Bool {
+  any trouble in @troubles { trouble.topic == topic }
+}
+
+pub fn Coach.deal(edit self) -> Puzzle {
+  claim @is_reviewing == (not old @is_reviewing and @troubles.size > 0)
+  claim if @is_reviewing { result.topic() == @troubles[0].topic }
+  claim @troubles == old @troubles
+
+  @is_reviewing = not @is_reviewing and @troubles.size > 0
+  topic = if @is_reviewing { @troubles[0].topic } else { lesson_topic(edit @rng, @lessons_passed) }
+
+  // The same target doesn't come twice running, unless its topic has no other.
+  var choices = topic.puzzles()
+  if choices.size > 1 { choices.retain(choice => choice.target != @last_target) }
+  chosen = @rng.choice(choices) else panic("every topic in the lessons has puzzles")
+  @last_target = chosen.target
+  chosen
+}
+
+fn lesson_topic(edit rng: random.Rng, lessons_passed: Size) -> Topic {
+  lesson =
+    lessons[if lessons_passed < lessons.size { lessons_passed } else { rng.below(lessons.size) }]
+  Topic { kind: lesson.kind, denominator: lesson.denominators[rng.below(lesson.denominators.size)] }
+}
+
+// Takes note of how the last puzzle went.
+pub fn Coach.record(edit self, topic: Topic, was_clean: Bool) {
+  claim if not was_clean { @is_troubled_by(topic) }
+
+  // A trouble is never forgotten because of a round on something else.
+  claim every trouble in old @troubles { trouble.topic == topic or @troubles.has(trouble) }
+
+  if was_clean and not @is_reviewing { @lessons_passed += 1 }
+  owed = @troubles.first_where(trouble => trouble.topic == topic)?.rounds_owed else 0
+  rounds_owed = if was_clean { owed - 1 } else { rounds_to_settle }
+  @troubles.retain(trouble => trouble.topic != topic)
+  if rounds_owed > 0 { @troubles.push(Trouble { topic, rounds_owed }) }
+}
+
+// Returns the denominators that still need practice, the smallest first.
+pub fn Coach.troubled_denominators(self) -> List<Int> {
+  Set.of(@troubles.map(trouble => trouble.topic.denominator)).keys().sorted()
+}
