@@ -31,6 +31,14 @@ pub fn locate(stretch: Stretch, number: Fraction) -> Place {
   if n < stretch.parts { :inside(n) } else { :off_right }
 }
 
+// How far the number is along the segment that holds it, from 0 up to but not including 1.
+pub fn offset(stretch: Stretch, number: Fraction) -> Fraction {
+  Fraction(
+    divide(stretch.scale.mul_int(number.numerator), number.denominator).1,
+    number.denominator,
+  )
+}
+
 pub proof fn equivalent_forms_share_a_place(stretch: Stretch, a: Fraction, b: Fraction) {
   require are_equivalent(a, b)
   claim locate(stretch, a) == locate(stretch, b)

@@ -1,5 +1,6 @@
 // What the screen shows, and what each key does.
 import extra/term_ui as ui
+import ./chart
 import ./line { Line }
 import ./split { Split }
 
@@ -12,6 +13,7 @@ table key_for(split: Split) -> Char {
 }
 
 pub fn show(edit line: Line) {
+  ui.canvas((edit frame) => chart.draw(edit frame, line, chart.Options {}))
   ui.label("Selected: {line.index}/{line.scale} to {line.index.add_int(1)}/{line.scale}")
   if ui.is_pressed(:left) { line.pan(:left) }
   if ui.is_pressed(:right) { line.pan(:right) }

@@ -1,0 +1,57 @@
+import ./split { Split }
+
+// Makes each split, selects that one of its parts, and returns the rows that are drawn.
+fn drawn(path: [(Split, Int)], size: (Int, Int), options: Options) -> List<Text> {
+  var line = Line.new(), frame = Frame.new(size)
+  for (split, part) in path {
+    line.zoom_in(split)
+    for _ in 0..part { line.pan(:right) }
+  }
+
+  draw(edit frame, line, options)
+  frame.text().lines().map(row => "{row.trim_end()}")
+}
+
+test "each view is joined to the segment that it enlarges" {
+  expect drawn([(:two, 1), (:three, 0)], (50, 11), Options { marker: Fraction(7, 12) }) == [
+    "     0       1       2       3       4       5",
+    "     ╞════♦══╡───────┼───────┼───────┼───────┼",
+    "     │       └───────────────────────────────┐",
+    "     0                  1/2                  1",
+    "     ┼───────────────────╞═══♦═══════════════╡",
+    "     ┌───────────────────┘                   │",
+    "     3            4            5             6",
+    "     ─            ─            ─             ─",
+    "     6            6            6             6",
+    "     ╞══════♦═════╡────────────┼─────────────┼",
+    "    1/2          2/3                         1",
+  ]
+}
+
+test "a marker that's close to a tick isn't drawn on it" {
+  expect drawn([(:two, 0)], (50, 5), Options { marker: Fraction(499, 1000) })[3].contains("♦╡")
+  expect drawn([(:two, 0)], (50, 5), Options { marker: Fraction(501, 1000) })[3].contains("╡♦")
+}
+
+test "a marker that's out of view is at the end that leads to it" {
+  expect drawn([(:two, 0)], (50, 5), Options { marker: Fraction(3, 2) })[3].ends_with("> ♦")
+  expect drawn([(:two, 1), (:two, 0)], (50, 5), Options { marker: Fraction(1, 3) })[3]
+    .starts_with(" ♦ <")
+}
+
+test "long labels keep their last digits" {
+  rows = drawn(List.filled(30, (Split.ten, 3)), (80, 5), Options {})
+  expect rows[0].contains("333…33 333…34") and rows[4].contains("0.3…33 0.3…34")
+}
+
+type Part = Int where 0 <= it <= 9
+
+test "any line can be drawn at any size" (
+  path: List<(Split, Part)>,
+  columns: u8,
+  rows: u8,
+  prefers_decimal: Bool,
+) {
+  steps = path.map(((split, part)) => (split, Int(part)))
+  _ = drawn(steps, (columns, rows / 4), Options { marker: Fraction(1, 7), prefers_decimal })
+}
