@@ -6,19 +6,23 @@ import io
 import screen_io { ScreenIo }
 import terminal
 import extra/term_ui as ui
-import ./line { Line }
+import ./game { Game }
 import ./view
 
 // A game of finding fractions and decimals on a number line.
-data Options is cli.Cli {}
+data Options {
+  seed: Int?,  // start everyone who uses this number on the same targets
+}
+
+Options is cli.Cli
 
 // How long the program has to finish after a signal such as SIGTERM.
 const time_to_stop = 5s
 
 // Takes over the terminal, runs the view until it ends, and then puts the terminal back.
-fn run_on_screen(edit line: Line) -> ui.Ending {
+fn run_on_screen(edit game: Game) -> ui.Ending {
   (ending, received) = terminal.full_screen(time_to_stop, screen => with ScreenIo = screen.io() {
-    ui.run(edit line, (edit draft, edit provider) => with ui.View = edit provider {
+    ui.run(edit game, (edit draft, edit provider) => with ui.View = edit provider {
       view.show(edit draft)
     })
   })
@@ -29,9 +33,9 @@ fn run_on_screen(edit line: Line) -> ui.Ending {
 }
 
 fn main() -> u8 {
-  _ = cli.read<Options>("expedition") catch e { return cli.report(e) }
-  var line = Line.new()
-  ending = run_on_screen(edit line) catch e {
+  options = cli.read<Options>("expedition") catch e { return cli.report(e) }
+  var game = Game(options.seed else Random.below(Int.max_value()))
+  ending = run_on_screen(edit game) catch e {
     return io.report(1, "expedition: can't use the terminal: {e}")
   }
 

@@ -1,8 +1,25 @@
 // What the screen shows, and what each key does.
 import extra/term_ui as ui
+import extra/tui { Style }
 import ./chart
-import ./line { Line }
+import ./game { Action, Game }
+import ./round { Round }
 import ./split { Split }
+import ./tick { Tick }
+
+// The message keeps its rows when it's short, so that the line doesn't jump.
+const message_rows = 5
+
+// The widest that a numerator or a denominator is written in the row below the line.
+const status_digits = 12
+
+const faint = Style { dim: true }
+
+pub fn show(edit game: Game) {
+  ui.with_size((columns, _) => draw(game, columns))
+  if action_pressed() is some(action) { game.act(action) }
+  if is_typed('q') { ui.quit() }
+}
 
 // Ten is on the 0 key, so typing "10" works too.
 table key_for(split: Split) -> Char {
@@ -12,15 +29,111 @@ table key_for(split: Split) -> Char {
   :ten   => '0'
 }
 
-pub fn show(edit line: Line) {
-  ui.canvas((edit frame) => chart.draw(edit frame, line, chart.Options {}))
-  ui.label("Selected: {line.index}/{line.scale} to {line.index.add_int(1)}/{line.scale}")
-  if ui.is_pressed(:left) { line.pan(:left) }
-  if ui.is_pressed(:right) { line.pan(:right) }
-  if ui.is_pressed(:up) { line.zoom_out() }
+fn action_pressed() -> Action? {
   for split in Split.all {
-    if ui.is_pressed(:char(key_for(split))) { line.zoom_in(split) }
+    if is_typed(key_for(split)) { return :zoom_in(split) }
   }
 
-  if ui.is_pressed(:char('q')) { ui.quit() }
+  if ui.is_pressed(:left) { return :pan(:left) }
+  if ui.is_pressed(:right) { return :pan(:right) }
+  if ui.is_pressed(:up) or ui.is_pressed(:backspace) { return :zoom_out }
+  if is_typed('x') { return :call_unreachable }
+  if is_typed('s') { return :give_up }
+  if ui.is_pressed(:enter) or is_typed(' ') { :next_round } else { none }
+}
+
+// Caps Lock makes no difference.
+fn is_typed(key: Char) -> Bool {
+  ui.is_pressed(:char(key)) or ui.is_pressed(:char(key.upper_ascii()))
+}
+
+fn draw(game: Game, columns: Size) {
+  round = game.round
+  padded(() => {
+    draw_title(game)
+    draw_goal(round)
+    ui.label("")
+  })
+
+  options = chart.Options {
+    marker: if round.is_over() { round.puzzle.target } else { none },
+    prefers_decimal: round.puzzle.kind.notation is :decimal,
+    shows_selection: not round.is_over(),
+  }
+
+  ui.canvas((edit frame) => chart.draw(edit frame, round.line, options))
+  padded(() => {
+    ui.label("")
+    draw_status(round)
+    ui.separator()
+    ui.column(
+      height: if columns >= 80 { :fixed(message_rows) } else { :fit },
+      () => draw_message(game),
+    )
+    ui.text(key_line(round), style: faint)
+  })
+}
+
+fn padded(children: fn()) { ui.column(height: :fit, padding: (1, 0), children: children) }
+
+fn draw_title(game: Game) {
+  ui.row(style: faint, () => {
+    ui.label("Number Line Expedition")
+    ui.spacer()
+    review = if game.coach.is_reviewing { " (practice again)" } else { "" }
+    ui.label("Round {game.round_number()}{review}   Perfect rounds: {game.clean_rounds}")
+  })
+}
+
+fn draw_goal(round: Round) {
+  target = "{round.puzzle.in_figures()} ({round.puzzle.in_words()})"
+  kind = round.puzzle.kind
+  (question, rules) = if not kind.asks_to_spot {
+    ("Find {target}.", "Split into 2, 3, 5 or 10 parts. Use as few splits as you can.")
+  } else if kind.offer is :tens_only {
+    (
+      "Does {target} end as a decimal?",
+      "Split only into 10. Find it, or press x if no tick can ever land on it.",
+    )
+  } else {
+    (
+      "Can you reach {target}?",
+      "Split into 2, 3, 5 or 10. Find it, or press x if no tick can ever land on it.",
+    )
+  }
+
+  ui.text(question, style: Style { color: :yellow, bold: true })
+  ui.text(rules)
+}
+
+fn draw_status(round: Round) {
+  if round.is_over() { return ui.label("") }
+  stretch = round.line.stretch()
+  start = Tick(stretch, stretch.selected).as_counted(status_digits)
+  end = Tick(stretch, stretch.selected + 1).as_counted(status_digits)
+  ui.row(() => {
+    ui.label("Selected: {start} to {end}", style: Style { color: :cyan, bold: true })
+    ui.spacer()
+    ui.label("Splits: {round.splits_made}")
+  })
+}
+
+fn draw_message(game: Game) {
+  if game.notice is some(notice) {
+    ui.text(match notice {
+      :split_not_offered => "This round has only splits into 10. Press 0 to make one."
+      :can_be_reached => "This one can be reached. Keep looking."
+    })
+  }
+}
+
+fn key_line(round: Round) -> Text {
+  if round.is_over() { return "Enter next round   q quit" }
+  splits = if round.puzzle.kind.offer is :tens_only {
+    "0 split into 10"
+  } else {
+    "2 3 5 0 split (0 is 10)"
+  }
+
+  "←→ pan  {splits}  ↑ zoom out  s show me  q quit"
 }

@@ -1,12 +1,39 @@
-// Returns the text on the screen after these keys are typed.
-fn screen_after(keys: Str) -> Text {
-  var line = Line.new(), session = ui.Session.new((80, 24))
-  session.send_keys(keys)
-  frame = session.render((edit provider) => with ui.View = edit provider { show(edit line) })
+import ./game { game_with }
+import ./puzzle { Kind }
+import ./round { played }
+
+// Types the keys, with <, > and ^ for the arrows, and returns the text on the screen.
+fn screen_after(edit game: Game, keys: Str, size: (Int, Int) = (80, 24)) -> Text {
+  var session = ui.Session.new(size)
+  session.send_keys(keys.replace("<", "\x1b[D").replace(">", "\x1b[C").replace("^", "\x1b[A"))
+  frame = session.render((edit provider) => with ui.View = edit provider { show(edit game) })
   frame.text()
 }
 
+fn hunt(kind: Kind, numerator: Int, denominator: Int, keys: Str) -> Text {
+  var game = game_with(played(kind, numerator, denominator, ""))
+  screen_after(edit game, keys)
+}
+
+test "a round says what to find, but not where it is" {
+  screen = hunt(:simple, 7, 12, "")
+  expect screen.contains("Find 7/12 (seven twelfths).") and not screen.contains("♦")
+}
+
+test "a round whose target may be out of reach says so" {
+  expect hunt(each(Kind.spot_any, Kind.spot_decimal), 1, 7, "").contains("press x if no tick can")
+}
+
 test "the keys pan and zoom" {
-  expect screen_after("2\x1b[C3").contains("Selected: 3/6 to 4/6")
-  expect screen_after("510\x1b[A").contains("Selected: 0/5 to 1/5")
+  expect hunt(:simple, 7, 12, "2>3>><").contains("Selected: 4/6 to 5/6")
+  expect hunt(:simple, 7, 12, "510^").contains("Selected: 0/5 to 1/5")
+}
+
+test "a split that isn't on offer is explained" {
+  expect hunt(:spot_decimal, 1, 3, "3").contains("only splits into 10")
+}
+
+test "Enter goes on once the round is over" {
+  expect hunt(:simple, 1, 2, "\r").contains("Round 1")
+  expect hunt(:simple, 1, 2, each("2\r", "s ", "S\r")).contains("Round 2")
 }

@@ -1,0 +1,67 @@
+// A sitting: one round after another.
+import ./coach { Coach }
+import ./line { Direction }
+import ./round { Round }
+import ./split { Split }
+
+pub type Action =
+  | pan(Direction)
+  | zoom_in(Split)
+  | zoom_out
+  | call_unreachable
+  | give_up
+  | next_round
+
+// A reply to the last action, which the next one clears.
+pub type Notice = split_not_offered | can_be_reached
+
+pub type Game {
+  pub readonly coach: Coach,
+  pub readonly round: Round,
+  pub readonly notice: Notice? = none,
+  pub readonly rounds_played: Size = 0,
+  pub readonly clean_rounds: Size = 0,
+}
+
+pub fn Game.new(seed: Int) -> Game {
+  var coach = Coach(seed)
+  round = Round(coach.deal())
+  Game { coach, round }
+}
+
+pub fn Game.round_number(self) -> Int {
+  @rounds_played + if @round.is_over() { 0 } else { 1 }
+}
+
+pub fn Game.act(edit self, action: Action) {
+  // The coach hears of every round that went badly.
+  claim if not (old @round).is_over() and @round.is_over() and not @round.is_clean() {
+    @coach.is_troubled_by(@round.puzzle.topic())
+  }
+
+  @notice = none
+  if @round.is_over() {
+    if action is :next_round { @round = Round(@coach.deal()) }
+    return
+  }
+
+  match action {
+    :pan(direction) => @round.pan(direction)
+    :zoom_in(split) if @round.puzzle.kind.offer.has(split) => @round.zoom_in(split)
+    :zoom_in(_) => @notice = :split_not_offered
+    :zoom_out => @round.zoom_out()
+    :call_unreachable if @round.puzzle.kind.asks_to_spot => {
+      @round.call_unreachable()
+      if not @round.is_over() { @notice = :can_be_reached }
+    }
+    :call_unreachable => @notice = :can_be_reached  // It wasn't asked, so it costs nothing.
+    :give_up => @round.give_up()
+    :next_round => {}
+  }
+
+  if @round.is_over() {
+    @rounds_played += 1
+    if @round.is_clean() { @clean_rounds += 1 }
+    @coach.record(@round.puzzle.topic(), @round.is_clean())
+  }
+}

@@ -1,0 +1,58 @@
+import ./coach { all_puzzles }
+
+pub fn game_with(take round: Round) -> Game { Game { ..Game(1), round } }
+
+// Plays as a perfect player would, using only the actions that the keys give.
+fn Game.solve(edit self) {
+  best = copy @round.puzzle.shortest else return @act(:call_unreachable)
+  target = @round.puzzle.target
+  for _ in 0..target.numerator / target.denominator { @act(:pan(:right)) }
+  var remainder = target.numerator % target.denominator
+  for split in best {
+    expect not @round.is_over()
+    @act(:zoom_in(split))
+    for _ in 0..remainder * split.parts / target.denominator { @act(:pan(:right)) }
+    remainder = remainder * split.parts % target.denominator
+  }
+}
+
+test "every puzzle can be won by its stated route, and giving up shows that route" {
+  for puzzle in all_puzzles() {
+    var game = game_with(Round(puzzle)), quitter = game_with(Round(puzzle))
+    game.solve()
+    quitter.act(:give_up)
+    expect game.round.is_clean() and game.clean_rounds == 1
+    expect puzzle.shortest is none or quitter.round.place() == game.round.place()
+  }
+}
+
+test "a round can't be skipped, and counts only once" {
+  var game = Game(1)
+  game.act(:next_round)
+  expect game.round == Game(1).round
+  game.act(:give_up)
+  game.act(:give_up)
+  expect game.rounds_played == 1 and game.clean_rounds == 0 and game.round_number() == 1
+  game.act(:next_round)
+  expect game.round_number() == 2 and game.coach.is_reviewing
+}
+
+test "a wasted split brings its denominator back" (seed: Int) {
+  var game = Game(seed)
+  denominator = game.round.puzzle.topic().denominator
+  game.act(:pan(:right))
+  game.act(:zoom_in(:two))
+  game.act(:zoom_out)
+  game.act(:pan(:left))
+  game.solve()
+  game.act(:next_round)
+  expect game.coach.is_reviewing and game.round.puzzle.topic().denominator == denominator
+}
+
+test "calling a target unreachable costs nothing in a round that doesn't ask" {
+  var game = Game(1)
+  game.act(:call_unreachable)
+  expect game.notice == :can_be_reached
+  game.solve()
+  expect game.round.is_clean() and game.notice is none
+}
