@@ -6,6 +6,7 @@ import ./game { Action, Game }
 import ./round { Round }
 import ./split { Split }
 import ./tick { Tick }
+import ./verdict { Verdict }
 
 // The message keeps its rows when it's short, so that the line doesn't jump.
 const message_rows = 5
@@ -119,7 +120,11 @@ fn draw_status(round: Round) {
 }
 
 fn draw_message(game: Game) {
-  if game.notice is some(notice) {
+  if Verdict.of(game.round) is some(verdict) {
+    color: tui.Color = if game.round.outcome == :shown { :usual } else { :green }
+    ui.text(verdict.headline, style: Style { color, bold: true })
+    for detail in verdict.details { ui.text(detail) }
+  } else if game.notice is some(notice) {
     ui.text(match notice {
       :split_not_offered => "This round has only splits into 10. Press 0 to make one."
       :can_be_reached => "This one can be reached. Keep looking."

@@ -1,3 +1,4 @@
+import ./coach { all_puzzles }
 import ./game { game_with }
 import ./puzzle { Kind }
 import ./round { played }
@@ -36,4 +37,17 @@ test "a split that isn't on offer is explained" {
 test "Enter goes on once the round is over" {
   expect hunt(:simple, 1, 2, "\r").contains("Round 1")
   expect hunt(:simple, 1, 2, each("2\r", "s ", "S\r")).contains("Round 2")
+}
+
+test "a find marks the target, and is compared with the shortest route" {
+  screen = hunt(:simple, 7, 12, "2>23")
+  expect screen.contains("♦") and screen.contains("Shortest:   3 splits (2, 2, 3)")
+}
+
+test "every puzzle and its answer fit on 80 columns by 24 rows" {
+  for puzzle in all_puzzles() {
+    var game = game_with(Round(puzzle))
+    screen = screen_after(edit game, "s")
+    expect not screen.contains("…") and screen.contains("One point")
+  }
 }

@@ -1,0 +1,43 @@
+import ./puzzle { Kind }
+import ./round { played }
+
+fn told(kind: Kind, numerator: Int, denominator: Int, moves: Str) -> List<Text> {
+  verdict = Verdict.of(played(kind, numerator, denominator, moves)) else return []
+  var lines = copy verdict.details
+  lines.insert(0, verdict.headline)
+  lines
+}
+
+test "a find is compared with the shortest route" {
+  expect told(:simple, 7, 12, "2>2").is_empty()
+  expect told(:simple, 7, 12, "3>2>2") == [
+    "Found it by a shortest route. Perfect!",
+    "Your route: 3 splits (3, 2, 2).",
+    "Shortest:   3 splits (2, 2, 3), because 2 × 2 × 3 = 12.",
+    "One point:  7/12 = 0.58333... (the 3 repeats forever)",
+  ]
+}
+
+test "a longer route is counted in full, and gives the target another name" {
+  expect told(:decimal, 75, 100, "5^3^2>0") == [
+    "Found it, in 2 splits more than it needs.",
+    "Your route: 4 splits (2, 10, and 2 taken back).",
+    "Shortest:   2 splits (2, 2), because 2 × 2 = 4.",
+    "One point:  0.75 = 75/100 = 15/20 = 3/4",
+  ]
+}
+
+test "giving up shows the route" {
+  expect told(:spot_decimal, 3, 8, "s") == [
+    "Here it is.",
+    "Shortest:   3 splits (10, 10, 10), because 8 goes into 1000.",
+    "One point:  3/8 = 375/1000 = 0.375",
+  ]
+}
+
+test "a target that's out of reach is explained by the factor that's missing" {
+  lines = told(:spot_decimal, 5, 12, "x")
+  expect lines[0] == "Right! No tick can ever land on 5/12 with these splits."
+  expect lines[1].contains("never gives a multiple of 3") and lines[2].contains("0.41666...")
+  expect told(:spot_any, 5, 21, "s")[1].contains("never gives a multiple of 7")
+}
