@@ -9,11 +9,12 @@ pub type Action =
   | zoom_in(Split)
   | zoom_out
   | call_unreachable
+  | take_hint
   | give_up
   | next_round
 
 // A reply to the last action, which the next one clears.
-pub type Notice = split_not_offered | can_be_reached
+pub type Notice = hint | split_not_offered | can_be_reached
 
 pub type Game {
   pub readonly coach: Coach,
@@ -55,6 +56,10 @@ pub fn Game.act(edit self, action: Action) {
       if not @round.is_over() { @notice = :can_be_reached }
     }
     :call_unreachable => @notice = :can_be_reached  // It wasn't asked, so it costs nothing.
+    :take_hint => {
+      @round.take_hint()
+      @notice = :hint
+    }
     :give_up => @round.give_up()
     :next_round => {}
   }

@@ -111,5 +111,5 @@ fn names(round: Round) -> Text {
     " (the {expansion.repeating} repeats forever)"
   }
 
-  "One point:  {forms.join(" = ")}{repeats}"
+  "Same point: {forms.join(" = ")}{repeats}"
 }

@@ -14,7 +14,7 @@ test "a find is compared with the shortest route" {
     "Found it by a shortest route. Perfect!",
     "Your route: 3 splits (3, 2, 2).",
     "Shortest:   3 splits (2, 2, 3), because 2 × 2 × 3 = 12.",
-    "One point:  7/12 = 0.58333... (the 3 repeats forever)",
+    "Same point: 7/12 = 0.58333... (the 3 repeats forever)",
   ]
 }
 
@@ -23,7 +23,7 @@ test "a longer route is counted in full, and gives the target another name" {
     "Found it, in 2 splits more than it needs.",
     "Your route: 4 splits (2, 10, and 2 taken back).",
     "Shortest:   2 splits (2, 2), because 2 × 2 = 4.",
-    "One point:  0.75 = 75/100 = 15/20 = 3/4",
+    "Same point: 0.75 = 75/100 = 15/20 = 3/4",
   ]
 }
 
@@ -31,7 +31,7 @@ test "giving up shows the route" {
   expect told(:spot_decimal, 3, 8, "s") == [
     "Here it is.",
     "Shortest:   3 splits (10, 10, 10), because 8 goes into 1000.",
-    "One point:  3/8 = 375/1000 = 0.375",
+    "Same point: 3/8 = 375/1000 = 0.375",
   ]
 }
 

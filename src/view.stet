@@ -1,6 +1,7 @@
 // What the screen shows, and what each key does.
 import extra/term_ui as ui
 import extra/tui { Style }
+import ./advice
 import ./chart
 import ./game { Action, Game }
 import ./round { Round }
@@ -39,6 +40,7 @@ fn action_pressed() -> Action? {
   if ui.is_pressed(:right) { return :pan(:right) }
   if ui.is_pressed(:up) or ui.is_pressed(:backspace) { return :zoom_out }
   if is_typed('x') { return :call_unreachable }
+  if is_typed('h') { return :take_hint }
   if is_typed('s') { return :give_up }
   if ui.is_pressed(:enter) or is_typed(' ') { :next_round } else { none }
 }
@@ -57,7 +59,7 @@ fn draw(game: Game, columns: Size) {
   })
 
   options = chart.Options {
-    marker: if round.is_over() { round.puzzle.target } else { none },
+    marker: if advice.is_target_marked(round) { round.puzzle.target } else { none },
     prefers_decimal: round.puzzle.kind.notation is :decimal,
     shows_selection: not round.is_over(),
   }
@@ -124,12 +126,15 @@ fn draw_message(game: Game) {
     color: tui.Color = if game.round.outcome == :shown { :usual } else { :green }
     ui.text(verdict.headline, style: Style { color, bold: true })
     for detail in verdict.details { ui.text(detail) }
-  } else if game.notice is some(notice) {
-    ui.text(match notice {
-      :split_not_offered => "This round has only splits into 10. Press 0 to make one."
-      :can_be_reached => "This one can be reached. Keep looking."
-    })
+    return
   }
+
+  ui.text(match game.notice {
+    none => advice.on_progress(game.round)
+    some(:hint) => advice.hint(game.round)
+    some(:split_not_offered) => "This round has only splits into 10. Press 0 to make one."
+    some(:can_be_reached) => "This one can be reached. Keep looking."
+  })
 }
 
 fn key_line(round: Round) -> Text {
@@ -140,5 +145,5 @@ fn key_line(round: Round) -> Text {
     "2 3 5 0 split (0 is 10)"
   }
 
-  "←→ pan  {splits}  ↑ zoom out  s show me  q quit"
+  "←→ pan  {splits}  ↑ zoom out  h hint  s show me  q quit"
 }

@@ -48,6 +48,26 @@ test "every puzzle and its answer fit on 80 columns by 24 rows" {
   for puzzle in all_puzzles() {
     var game = game_with(Round(puzzle))
     screen = screen_after(edit game, "s")
-    expect not screen.contains("…") and screen.contains("One point")
+    expect not screen.contains("…") and screen.contains("Same point")
   }
+}
+
+test "a hint, or a split that does no good, marks the target" {
+  expect not hunt(:simple, 7, 12, "2").contains("♦")
+  expect hunt(:simple, 7, 12, "2h").contains("1/6 of the way along its segment")
+  expect hunt(:simple, 7, 12, each("h", "5")).count("♦") > 1
+}
+
+type Keystroke = Int where 0 <= it < 16
+
+test "any keys can be pressed, at any size" (
+  seed: Int,
+  presses: List<Keystroke>,
+  columns: u8,
+  rows: u8,
+) {
+  var game = Game(seed), keys = ""
+  for press in presses.first_items(40) { keys.push("<>>>^2350hxs\r\r 1"[press]) }
+  _ = screen_after(edit game, keys, (columns, rows / 4))
+  expect screen_after(edit game, "").contains("q quit")
 }
