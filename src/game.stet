@@ -70,3 +70,14 @@ pub fn Game.act(edit self, action: Action) {
     @coach.record(@round.puzzle.topic(), @round.is_clean())
   }
 }
+
+// A line for the player to take away, or to show a teacher.
+pub fn Game.summary(self) -> Text {
+  played = "Rounds played: {@rounds_played}. Perfect rounds: {@clean_rounds}."
+  troubled = @coach.troubled_denominators().map(denominator => "{denominator}")
+  if troubled.is_empty() {
+    played
+  } else {
+    "{played} Denominators to practice: {troubled.join(", ")}."
+  }
+}

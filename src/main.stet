@@ -1,13 +1,13 @@
 // expedition
 //
-// Shows a screen on the terminal until the user quits.
+// Runs the game on the terminal until the player quits.
 import cli
 import io
 import screen_io { ScreenIo }
 import terminal
 import extra/term_ui as ui
 import ./game { Game }
-import ./view
+import ./view { App }
 
 // A game of finding fractions and decimals on a number line.
 data Options {
@@ -20,11 +20,14 @@ Options is cli.Cli
 const time_to_stop = 5s
 
 // Takes over the terminal, runs the view until it ends, and then puts the terminal back.
-fn run_on_screen(edit game: Game) -> ui.Ending {
+fn run_on_screen(edit app: App) -> ui.Ending {
   (ending, received) = terminal.full_screen(time_to_stop, screen => with ScreenIo = screen.io() {
-    ui.run(edit game, (edit draft, edit provider) => with ui.View = edit provider {
-      view.show(edit draft)
-    })
+    // Without the mouse, the terminal's own text selection keeps working.
+    ui.run(
+      edit app,
+      ui.Options { uses_mouse: false },
+      (edit draft, edit provider) => with ui.View = edit provider { view.show(edit draft) },
+    )
   })
 
   // If a signal stopped the program, it exits by that signal once main has returned.
@@ -34,13 +37,16 @@ fn run_on_screen(edit game: Game) -> ui.Ending {
 
 fn main() -> u8 {
   options = cli.read<Options>("expedition") catch e { return cli.report(e) }
-  var game = Game(options.seed else Random.below(Int.max_value()))
-  ending = run_on_screen(edit game) catch e {
+  var app = App { game: Game(options.seed else Random.below(Int.max_value())) }
+  ending = run_on_screen(edit app) catch e {
     return io.report(1, "expedition: can't use the terminal: {e}")
   }
 
   match ending {
-    :quit => 0
+    :quit => {
+      Console.print(app.game.summary())
+      0
+    }
     :interrupted => 130  // as a shell reports Ctrl-C
   }
 }

@@ -10,13 +10,14 @@ with Env = FakeEnv.new(),
   Stdout, Console = FakeStdout.new(),
   Terminal = FakeTerminal.new()
 
-test "q quits, and the terminal is put back" {
+test "q puts the terminal back, and prints a summary" {
   // If the q were lost, the program would rightly keep running.
   run_as_written()
-  Stdin.after(1s, "2")
+  Stdin.after(1s, "\rs")
   Stdin.after(2s, "q")
   expect main() == 0 and Terminal.mode is :normal
-  expect Stdout.out.contains("Selected")
+  expect Stdout.out.contains("Here it is.")
+  expect Stdout.out.contains("Rounds played: 1. Perfect rounds: 0. Denominators to practice: ")
 }
 
 test "Ctrl-C isn't a success" {

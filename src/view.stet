@@ -4,6 +4,7 @@ import extra/tui { Style }
 import ./advice
 import ./chart
 import ./game { Action, Game }
+import ./help
 import ./round { Round }
 import ./split { Split }
 import ./tick { Tick }
@@ -17,9 +18,18 @@ const status_digits = 12
 
 const faint = Style { dim: true }
 
-pub fn show(edit game: Game) {
-  ui.with_size((columns, _) => draw(game, columns))
-  if action_pressed() is some(action) { game.act(action) }
+pub data App { game: Game, shows_help: Bool = true }
+
+pub fn show(edit app: App) {
+  if app.shows_help {
+    help.draw()
+    if is_going_on() or is_typed('?') or ui.is_pressed(:escape) { app.shows_help = false }
+  } else {
+    ui.with_size((columns, _) => draw(app.game, columns))
+    if action_pressed() is some(action) { app.game.act(action) }
+    if is_typed('?') { app.shows_help = true }
+  }
+
   if is_typed('q') { ui.quit() }
 }
 
@@ -42,8 +52,10 @@ fn action_pressed() -> Action? {
   if is_typed('x') { return :call_unreachable }
   if is_typed('h') { return :take_hint }
   if is_typed('s') { return :give_up }
-  if ui.is_pressed(:enter) or is_typed(' ') { :next_round } else { none }
+  if is_going_on() { :next_round } else { none }
 }
+
+fn is_going_on() -> Bool { ui.is_pressed(:enter) or is_typed(' ') }
 
 // Caps Lock makes no difference.
 fn is_typed(key: Char) -> Bool {
@@ -138,12 +150,12 @@ fn draw_message(game: Game) {
 }
 
 fn key_line(round: Round) -> Text {
-  if round.is_over() { return "Enter next round   q quit" }
+  if round.is_over() { return "Enter next round  ? help  q quit" }
   splits = if round.puzzle.kind.offer is :tens_only {
     "0 split into 10"
   } else {
     "2 3 5 0 split (0 is 10)"
   }
 
-  "←→ pan  {splits}  ↑ zoom out  h hint  s show me  q quit"
+  "←→ pan  {splits}  ↑ zoom out  h hint  s show  ? help  q quit"
 }

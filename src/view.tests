@@ -4,16 +4,16 @@ import ./puzzle { Kind }
 import ./round { played }
 
 // Types the keys, with <, > and ^ for the arrows, and returns the text on the screen.
-fn screen_after(edit game: Game, keys: Str, size: (Int, Int) = (80, 24)) -> Text {
+fn screen_after(edit app: App, keys: Str, size: (Int, Int) = (80, 24)) -> Text {
   var session = ui.Session.new(size)
   session.send_keys(keys.replace("<", "\x1b[D").replace(">", "\x1b[C").replace("^", "\x1b[A"))
-  frame = session.render((edit provider) => with ui.View = edit provider { show(edit game) })
+  frame = session.render((edit provider) => with ui.View = edit provider { show(edit app) })
   frame.text()
 }
 
 fn hunt(kind: Kind, numerator: Int, denominator: Int, keys: Str) -> Text {
-  var game = game_with(played(kind, numerator, denominator, ""))
-  screen_after(edit game, keys)
+  var app = App { game: game_with(played(kind, numerator, denominator, "")), shows_help: false }
+  screen_after(edit app, keys)
 }
 
 test "a round says what to find, but not where it is" {
@@ -46,8 +46,8 @@ test "a find marks the target, and is compared with the shortest route" {
 
 test "every puzzle and its answer fit on 80 columns by 24 rows" {
   for puzzle in all_puzzles() {
-    var game = game_with(Round(puzzle))
-    screen = screen_after(edit game, "s")
+    var app = App { game: game_with(Round(puzzle)), shows_help: false }
+    screen = screen_after(edit app, "s")
     expect not screen.contains("…") and screen.contains("Same point")
   }
 }
@@ -66,8 +66,25 @@ test "any keys can be pressed, at any size" (
   columns: u8,
   rows: u8,
 ) {
-  var game = Game(seed), keys = ""
+  var app = App { game: Game(seed), shows_help: false }, keys = ""
   for press in presses.first_items(40) { keys.push("<>>>^2350hxs\r\r 1"[press]) }
-  _ = screen_after(edit game, keys, (columns, rows / 4))
-  expect screen_after(edit game, "").contains("q quit")
+  _ = screen_after(edit app, keys, (columns, rows / 4))
+  expect screen_after(edit app, "").contains("q quit")
+}
+
+test "the game opens with its instructions, which fit on the screen" {
+  var app = App { game: Game(1) }
+  screen = screen_after(edit app, "2")
+  expect screen.contains("Press Enter to play.") and not screen.contains("…")
+  expect screen_after(edit app, "\r").contains("Splits: 0")
+}
+
+test "the instructions can be read again without losing a round or skipping a verdict" {
+  expect hunt(:simple, 7, 12, "2>?").contains("Press Enter to play.")
+  expect hunt(:simple, 7, 12, "2>?\r").contains("Selected: 1/2 to 2/2")
+  expect hunt(:simple, 1, 2, "2?\r").contains("Perfect!")
+}
+
+test "the example in the instructions works" {
+  expect hunt(:simple, 5, 6, "2>3").contains("Perfect!")
 }

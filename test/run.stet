@@ -29,6 +29,8 @@ fn main() {
   :started(child) = exec.start(program, options) else panic("it didn't start")
   terminal = Exec.stream(child, :input) else panic("it has no terminal")
   var screen = tui.Pane.new(80, 24, 0)
+  wait_for(terminal, edit screen, "Press Enter to play.")
+  terminal.add("\r".bytes)
   wait_for(terminal, edit screen, "Selected: 0 to 1")
   terminal.add("\x1b[C".bytes)
   wait_for(terminal, edit screen, "Selected: 1 to 2")
