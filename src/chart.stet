@@ -7,7 +7,7 @@ import ./tick { Tick, shorten }
 
 // The columns on each side of the line, which the labels of its end ticks reach into.
 const margin = 5
-const max_label_width = 2 * margin + 1
+const max_label_width = 2 * margin - 1
 
 // Ten parts need room for a marker between each pair of ticks, and for a short label on each.
 const min_line_width = 40

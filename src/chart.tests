@@ -55,3 +55,7 @@ test "any line can be drawn at any size" (
   steps = path.map(((split, part)) => (split, Int(part)))
   _ = drawn(steps, (columns, rows / 4), Options { marker: Fraction(1, 7), prefers_decimal })
 }
+
+test "the widest label on the last tick isn't cut off" {
+  expect drawn(List.filled(40, (Split.two, 0)), (80, 5), Options {})[2].ends_with("1099…7776")
+}

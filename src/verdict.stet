@@ -6,7 +6,7 @@ import ./split { Offer, Split }
 import ./tick { Tick }
 
 // A longer route is cut short, so that the verdict fits on the screen.
-const max_splits_listed = 8
+const max_splits_listed = 6
 
 // A longer denominator isn't worth reading.
 const max_step_digits = 6

@@ -58,6 +58,23 @@ test "a hint, or a split that does no good, marks the target" {
   expect hunt(:simple, 7, 12, each("h", "5")).count("♦") > 1
 }
 
+// The message is in the rows between the separator and the keys.
+fn is_message_whole(screen: Str) -> Bool {
+  screen.lines().last_items(message_rows + 1).all(row => not row.contains("…"))
+}
+
+test "the longest messages fit on 80 columns by 24 rows" {
+  wandering = hunt(
+    :mixed,
+    59,
+    12,
+    "0^".repeat(100) + ">>>>0" + ">".repeat(9) + "0>0>>>>>>0>>>>>>0>>>>>>0>>>>>>0>>>>>>3",
+  )
+  expect wandering.contains("and 100 taken back") and is_message_whole(wandering)
+  circling = hunt(:spot_any, 1, 14, "00>>>>>>>0>0>>>>0>>0>>>>>>>>0")
+  expect circling.contains("You've been here before") and is_message_whole(circling)
+}
+
 type Keystroke = Int where 0 <= it < 16
 
 test "any keys can be pressed, at any size" (
@@ -69,7 +86,8 @@ test "any keys can be pressed, at any size" (
   var app = App { game: Game(seed), shows_help: false }, keys = ""
   for press in presses.first_items(40) { keys.push("<>>>^2350hxs\r\r 1"[press]) }
   _ = screen_after(edit app, keys, (columns, rows / 4))
-  expect screen_after(edit app, "").contains("q quit")
+  screen = screen_after(edit app, "")
+  expect screen.contains("q quit") and is_message_whole(screen)
 }
 
 test "the game opens with its instructions, which fit on the screen" {
