@@ -37,3 +37,13 @@ test "it says so if there's no terminal" {
   Terminal.attached = false
   expect main() == 1 and Log.lines.any(line => line.contains("can't use the terminal"))
 }
+
+test "a seed chooses the targets" {
+  run_as_written()
+  seed = each(1..=8)
+  Env.arguments = ["--seed", "{seed}"]
+  Stdin.after(1s, "\rs")
+  Stdin.after(2s, "q")
+  denominator = Game(seed).round.puzzle.target.denominator
+  expect main() == 0 and Stdout.out.contains("Denominators to practice: {denominator}.")
+}

@@ -1,6 +1,5 @@
-// Types into the built program, PROGRAM, on a terminal of its own, and checks what it draws.
-//
-// Keep this to starting, a key or two and quitting. Test whole screens with a ui.Session.
+// Plays the built program, PROGRAM, on a terminal of its own: a perfect round, and then a zoom far
+// deeper than any machine number could hold.
 import exec
 import net
 import settings
@@ -25,15 +24,29 @@ fn main() {
     input_permit: exec.any_input(),
   }
 
-  // To pass arguments, write "{program} ARG" in place of `program`.
   :started(child) = exec.start(program, options) else panic("it didn't start")
   terminal = Exec.stream(child, :input) else panic("it has no terminal")
   var screen = tui.Pane.new(80, 24, 0)
   wait_for(terminal, edit screen, "Press Enter to play.")
   terminal.add("\r".bytes)
-  wait_for(terminal, edit screen, "Selected: 0 to 1")
+  wait_for(terminal, edit screen, "q quit")
+
+  // The first target is in halves, thirds or fifths, so the key after its slash finds it.
+  shown = screen.frame(0).text()
+  after_slash = shown.cut('/').1 else panic("it didn't show a fraction, but {shown}")
+  terminal.add(after_slash.first_bytes(1).bytes)
+  wait_for(terminal, edit screen, "Found it by a shortest route. Perfect!")
+  terminal.add("\r".bytes)
+  wait_for(terminal, edit screen, "Round 2")
+
+  // The keys go in batches, so that neither side's buffer fills.
   terminal.add("\x1b[C".bytes)
-  wait_for(terminal, edit screen, "Selected: 1 to 2")
+  for batch in 1..=30 {
+    terminal.add("0".repeat(100).bytes)
+    wait_for(terminal, edit screen, "Splits: {batch * 100}")
+  }
+
+  wait_for(terminal, edit screen, "to 100000…00001/100000…00000")
   terminal.add("q".bytes)
 
   // Read to the end, since it can't end while the terminal's buffer is full.
