@@ -38,6 +38,8 @@ pub fn divide(dividend: Integer, divisor: Int) -> (Integer, Int) {
 // Returns the segment that was split last, or else some whole numbers around the selected segment.
 pub fn Line.stretch(self) -> Stretch {
   claim result.scale.value() == scale_of(@splits)
+  claim result.first.value() + result.selected == @index.value()
+  claim if @splits.last() is some(last) { result.parts == last.parts }
 
   parts = @splits.last()?.parts else wholes_in_view
   (_, selected) = divide(@index, parts)
