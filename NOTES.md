@@ -12,3 +12,16 @@
 4. When I say that a target can't be reached, I'm told that I'm right exactly when I am.
 5. The shortest route that I'm shown works, and nobody can do it in fewer splits.
 6. A denominator that gave me trouble comes back until I can do it.
+
+## Other rules
+- A split that's taken back by zooming out still counts.
+- Panning stays inside the segment that was split last. To go elsewhere, zoom out.
+- A tick has to be in view to find the target, so the right splits in the wrong segment find nothing.
+- The target isn't marked on the line until the round is over or the player has had help, except right after a split that did no good.
+- A round is perfect if it's won with no hint, no wrong call and no spare split. Exploring a target that's out of reach costs nothing.
+- A wrong "can't be reached" leaves the round going. In a round that doesn't ask, it costs nothing.
+- A round that asks whether a fraction ends as a decimal offers only splits into 10. All others offer all four.
+- Any finished round that isn't perfect is trouble. Trouble is kept for a topic, which is a kind of round and a denominator in lowest terms, so 6/8 counts as fourths.
+- While there's trouble, every other round goes back to the topic that has waited longest. Two perfect rounds in a row on a topic settle it.
+- Each perfect round on new material moves on to the next of 15 lessons. After the last, they come at random, without end.
+- A number that's too long for its place has its middle digits replaced by "…".
