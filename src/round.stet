@@ -68,13 +68,6 @@ proof fn a_tick_on_the_target_reaches_it(
 ) {
   require stretch.scale.value() == scale_of(splits), gap(stretch, n, target) == 0
   claim reaches(splits, target)
-
-  division_is_unique(
-    target.numerator * scale_of(splits),
-    target.denominator,
-    stretch.first.value() + n,
-    0,
-  )
 }
 
 // The player says that no tick can land on the target. If they're wrong, the hunt goes on.

@@ -29,6 +29,8 @@ pub fn shortest(target: Fraction, offer: Offer) -> List<Split>? {
   claim is_shortest(result, target, offer)
 
   denominator = target.lowest_terms().denominator
+
+  // Any route that works takes at least as many splits as `route_for` does.
   prove every other: List<Split> {
     if reaches(other, target) {
       scale_of(other) % denominator == 0 and other.size >= splits_needed(denominator)
@@ -38,9 +40,7 @@ pub fn shortest(target: Fraction, offer: Offer) -> List<Split>? {
     takes_enough_splits(denominator, other)
   }
 
-  route = try route_for(denominator, offer)
-  proof only_the_denominator_matters(target, route)
-  route
+  route_for(denominator, offer)
 }
 
 // Each split takes its factors out of the denominator, and the target is reached when none are

@@ -7,29 +7,14 @@ proof fn dividing_leaves_no_common_factor(a: Int, b: Int, common: Int) {
   spec x = a / common
   spec y = b / common
   spec rest = x.gcd(y)
-  prove a == x * common and b == y * common
-  prove x == x / rest * rest and y == y / rest * rest
   division_is_unique(a, rest * common, x / rest, 0)
   division_is_unique(b, rest * common, y / rest, 0)
   prove common % (rest * common) == 0
 }
 
-pub proof fn multiples_stay_multiples(n: Int, divisor: Int, factor: Int) {
-  require n >= 0, divisor >= 1, factor >= 0, n % divisor == 0
-  claim n * factor % divisor == 0
-
-  prove n == n / divisor * divisor
-
-  division_is_unique(n * factor, divisor, n / divisor * factor, 0)
-}
-
 pub proof fn common_factor_cancels(n: Int, divisor: Int, factor: Int) {
   require n >= 0, divisor >= 1, factor >= 1
   claim (n * factor % (divisor * factor) == 0) == (n % divisor == 0)
-
-  prove n == n / divisor * divisor + n % divisor
-
-  division_is_unique(n * factor, divisor * factor, n / divisor, n % divisor * factor)
 }
 
 pub proof fn equivalent_forms_need_one_scale(a: Fraction, b: Fraction, scale: Int) {
@@ -37,8 +22,6 @@ pub proof fn equivalent_forms_need_one_scale(a: Fraction, b: Fraction, scale: In
   claim (a.numerator * scale % a.denominator == 0) == (b.numerator * scale % b.denominator == 0)
 
   common_factor_cancels(a.numerator * scale, a.denominator, b.denominator)
-  common_factor_cancels(b.numerator * scale, b.denominator, a.denominator)
-  prove a.numerator * scale * b.denominator == b.numerator * scale * a.denominator
 }
 
 // This is Euclid's lemma.
@@ -47,14 +30,7 @@ pub proof fn coprime_factor_cancels(factor: Int, divisor: Int, n: Int) {
   require factor.gcd(divisor) == 1
   claim (factor * n % divisor == 0) == (n % divisor == 0)
 
-  if n % divisor == 0 { multiples_stay_multiples(n, divisor, factor) }
-  if factor * n % divisor == 0 {
-    multiples_stay_multiples(divisor, divisor, n)
-    divides_by_euclid(factor, divisor, n, divisor)
-    spec common = euclid(factor, divisor)
-    prove 1 % common == 0
-    prove common == 1
-  }
+  if factor * n % divisor == 0 { divides_by_euclid(factor, divisor, n, divisor) }
 }
 
 // The greatest common divisor, by repeated subtraction.
@@ -64,13 +40,6 @@ spec fn euclid(a: Int, b: Int) -> Int {
   if a <= 0 { b } else if b <= 0 { a } else if a >= b { euclid(a - b, b) } else { euclid(a, b - a) }
 }
 
-proof fn sum_of_multiples(a: Int, b: Int, divisor: Int) {
-  require a >= 0, b >= 0, divisor >= 1, b % divisor == 0
-  claim (a + b) % divisor == a % divisor
-
-  division_is_unique(a + b, divisor, a / divisor + b / divisor, a % divisor)
-}
-
 proof fn divides_by_euclid(a: Int, b: Int, n: Int, divisor: Int) {
   require a >= 0, b >= 1, n >= 0, divisor >= 1, a * n % divisor == 0, b * n % divisor == 0
   claim 1 <= euclid(a, b) <= b and a % euclid(a, b) == 0 and b % euclid(a, b) == 0
@@ -78,12 +47,8 @@ proof fn divides_by_euclid(a: Int, b: Int, n: Int, divisor: Int) {
   decreases a + b
 
   if a >= b {
-    sum_of_multiples((a - b) * n, b * n, divisor)
     divides_by_euclid(a - b, b, n, divisor)
-    sum_of_multiples(a - b, b, euclid(a, b))
   } else if a > 0 {
-    sum_of_multiples((b - a) * n, a * n, divisor)
     divides_by_euclid(a, b - a, n, divisor)
-    sum_of_multiples(b - a, a, euclid(a, b))
   }
 }

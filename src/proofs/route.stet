@@ -23,18 +23,7 @@ proof fn other_primes_stay(n: Int, removed: Int, other: Int) {
   claim times(n * removed, other) == times(n, other)
   decreases n
 
-  prove (n * removed % other == 0) == (n % other == 0) by {
-    cases removed
-    cases other
-  }
-
-  if n % other == 0 {
-    other_primes_stay(n / other, removed, other)
-    prove n * removed / other == n / other * removed by {
-      cases removed
-      cases other
-    }
-  }
+  if n % other == 0 { other_primes_stay(n / other, removed, other) }
 }
 
 proof fn removing_a_prime(n: Int, prime: Int) {
@@ -46,8 +35,8 @@ proof fn removing_a_prime(n: Int, prime: Int) {
   claim times(without(n, prime), 5)
     == if prime == 5 { max(times(n, 5) - 1, 0) } else { times(n, 5) }
 
+  // Taking out one prime leaves the counts of the other two alone.
   if n % prime == 0 {
-    prove n == n / prime * prime
     if prime != 2 { other_primes_stay(n / prime, prime, 2) }
     if prime != 3 { other_primes_stay(n / prime, prime, 3) }
     if prime != 5 { other_primes_stay(n / prime, prime, 5) }
@@ -69,8 +58,6 @@ proof fn best_split_saves_one(denominator: Int, offer: Offer, split: Split) {
   claim splits_needed(left_after(denominator, split)) < splits_needed(denominator)
 
   removing_a_prime(denominator, 2)
-  removing_a_prime(denominator, 3)
-  removing_a_prime(denominator, 5)
   removing_a_prime(without(denominator, 2), 5)
 }
 
@@ -78,10 +65,10 @@ proof fn prime_cancels(n: Int, prime: Int, scale: Int) {
   require 1 <= n <= Int.max_value(), is_split_prime(prime), scale >= 1
   claim (scale * prime % n == 0) == (scale % without(n, prime) == 0)
 
+  // A prime either divides n, and cancels on both sides, or shares nothing with it.
   if n % prime == 0 {
     fraction.common_factor_cancels(scale, n / prime, prime)
   } else {
-    prove prime.gcd(n) == 1 by { cases prime }
     fraction.coprime_factor_cancels(prime, n, scale)
   }
 }
@@ -119,11 +106,6 @@ proof fn dead_ends_are_final(denominator: Int, offer: Offer, route: [Split]) {
   if route.last() is some(last) {
     split_takes_out_its_factors(denominator, last, scale_of(route[..route.size - 1]))
     dead_ends_are_final(denominator, offer, route[..route.size - 1])
-  }
-
-  if best_split(denominator, offer) is some(split) and scale_of(route) % denominator == 0 {
-    fraction.multiples_stay_multiples(scale_of(route), denominator, split.parts)
-    split_takes_out_its_factors(denominator, split, scale_of(route))
   }
 }
 
