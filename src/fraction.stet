@@ -20,6 +20,8 @@ pub fn Fraction.fractional_part(self) -> Fraction {
   Fraction(@numerator % @denominator, @denominator)
 }
 
+pub spec fn Fraction.is_whole(self) -> Bool { @numerator % @denominator == 0 }
+
 pub spec fn are_equivalent(a: Fraction, b: Fraction) -> Bool {
   a.numerator * b.denominator == b.numerator * a.denominator
 }
@@ -27,6 +29,7 @@ pub spec fn are_equivalent(a: Fraction, b: Fraction) -> Bool {
 pub fn Fraction.lowest_terms(self) -> Fraction {
   claim are_equivalent(self, result)
   claim result.numerator.gcd(result.denominator) == 1
+  claim (result.denominator == 1) == @is_whole()
 
   common = @numerator.gcd(@denominator)
   proof dividing_leaves_no_common_factor(@numerator, @denominator, common)

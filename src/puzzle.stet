@@ -1,7 +1,7 @@
 // What a round asks for.
 import ./fraction { Fraction }
 import ./notation { Notation }
-import ./route
+import ./route { can_be_reached }
 import ./split { Offer, Split }
 
 // In a kind that `asks_to_spot`, the player is told that the target may be out of reach.
@@ -26,10 +26,15 @@ pub type Puzzle {
   claim route.is_shortest(@shortest, @target, @kind.offer)
   // A target can be reached, unless the player is asked whether it can.
   claim @kind.asks_to_spot or @shortest is not none
+  claim not @target.is_whole()
 
 // Returns none if the puzzle would be unfair, or if the target is a whole number, which needs no
 // finding.
 pub fn Puzzle.of(kind: Kind, target: Fraction) -> Puzzle? {
+  claim (result is not none)
+    == (not target.is_whole() and (kind.asks_to_spot or can_be_reached(target, kind.offer)))
+  claim if result is some(made) { made.kind == kind and made.target == target }
+
   shortest = route.shortest(target, kind.offer)
   if shortest is none and not kind.asks_to_spot { return none }
   if target.fractional_part().numerator == 0 { return none }
@@ -37,6 +42,9 @@ pub fn Puzzle.of(kind: Kind, target: Fraction) -> Puzzle? {
 }
 
 pub fn Puzzle.topic(self) -> Topic {
+  claim never panics
+  claim result.kind == @kind and result.denominator == @target.lowest_terms().denominator
+
   Topic { kind: @kind, denominator: @target.lowest_terms().denominator }
 }
 

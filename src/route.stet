@@ -14,6 +14,10 @@ pub spec fn is_offered(route: [Split], offer: Offer) -> Bool {
   every split in route { offer.has(split) }
 }
 
+pub spec fn can_be_reached(target: Fraction, offer: Offer) -> Bool {
+  any route: List<Split> { is_offered(route, offer) and reaches(route, target) }
+}
+
 // The answer is a route that works, if any does, and no other that works is shorter.
 pub spec fn is_shortest(answer: List<Split>?, target: Fraction, offer: Offer) -> Bool {
   (answer is none or answer is some(best) and is_offered(best, offer) and reaches(best, target))
