@@ -15,6 +15,7 @@ pub type Line {
   pub readonly scale: Integer,
 }
   claim @scale.value() == scale_of(@splits)
+  claim @index.value() >= 0
 
 // The part of the line that's in view. Its tick n is at (first + n) / scale, for n from 0 to
 // `parts`, and the selected segment lies between ticks `selected` and `selected + 1`.
@@ -40,6 +41,7 @@ pub fn Line.stretch(self) -> Stretch {
   claim result.scale.value() == scale_of(@splits)
   claim result.first.value() + result.selected == @index.value()
   claim if @splits.last() is some(last) { result.parts == last.parts }
+  claim result.first.value() == @index.value() / result.parts * result.parts
 
   parts = @splits.last()?.parts else wholes_in_view
   (_, selected) = divide(@index, parts)
@@ -49,6 +51,14 @@ pub fn Line.stretch(self) -> Stretch {
 // Selects the next segment, if there is one. Panning stops at the ends of a segment that was split,
 // since its neighbors haven't been, and at 0.
 pub fn Line.pan(edit self, direction: Direction) {
+  claim @splits == old @splits
+  claim {
+    from = (old @index).value()
+    to = if direction is :left { from - 1 } else { from + 1 }
+    is_open = to >= 0 and (@splits.last() is not some(last) or to / last.parts == from / last.parts)
+    @index.value() == if is_open { to } else { from }
+  }
+
   stretch = @stretch()
   is_at_end = match direction {
     :left => if @splits.is_empty() { @index.is_zero() } else { stretch.selected == 0 }
@@ -73,6 +83,12 @@ pub fn Line.zoom_in(edit self, split: Split) {
 
 // Takes back the last split, if any, and selects the segment that it divided.
 pub fn Line.zoom_out(edit self) {
+  claim if (old @splits).last() is some(last) {
+    @splits + [last] == old @splits and @index.value() == (old @index).value() / last.parts
+  } else {
+    self == old self
+  }
+
   split = @splits.pop() else return
   @index = divide(@index, split.parts).0
   @scale = divide(@scale, split.parts).0
