@@ -1,4 +1,6 @@
 // One hunt for one target. Once it has an outcome, no move changes it.
+part proofs/round
+
 import ./fraction { Fraction }
 import ./line { Direction, Line, Stretch }
 import ./place { Place, gap, locate }
@@ -20,6 +22,10 @@ pub type Round {
 }
   claim @outcome == :shown
     or is_offered(@line.splits, @puzzle.kind.offer) and @line.splits.size <= @splits_made
+  // The target is found just when a tick in view is exactly on it, whichever move came last.
+  claim @outcome == :shown
+    or (@outcome == :found) == has_tick_on(@puzzle.target, @line.splits, @line.index.value())
+  claim @outcome is not none or every_view_misses(@puzzle.target, @line.splits, @line.index.value())
   // Nobody beats the shortest route, or finds a target that's said to be out of reach.
   claim if @outcome == :found { @puzzle.shortest is some(best) and best.size <= @splits_made }
   // Nobody is told that a target is out of reach if some route leads to it.
@@ -29,11 +35,27 @@ pub type Round {
     }
   }
 
+// Whether a tick is exactly on the target, in the view that these splits give of segment `index`.
+pub spec fn has_tick_on(target: Fraction, splits: [Split], index: Int) -> Bool {
+  last = splits.last() else return target.is_whole()
+  first = index / last.parts * last.parts
+  reaches(splits, target) and first <= steps_to(target, splits) <= first + last.parts
+}
+
+pub spec fn steps_to(target: Fraction, splits: [Split]) -> Int {
+  target.numerator * scale_of(splits) / target.denominator
+}
+
 pub fn Round.new(take puzzle: Puzzle) -> Round { Round { puzzle, line: Line.new() } }
 
 pub fn Round.is_over(self) -> Bool { @outcome is not none }
 
-pub fn Round.place(self) -> Place { locate(@line.stretch(), @puzzle.target) }
+pub fn Round.place(self) -> Place {
+  claim (result is :on_tick(_)) == has_tick_on(@puzzle.target, @line.splits, @line.index.value())
+
+  proof locate_finds_the_ticks(@line.stretch(), @line.splits, @line.index.value(), @puzzle.target)
+  locate(@line.stretch(), @puzzle.target)
+}
 
 pub fn Round.pan(edit self, direction: Direction) {
   if not @is_over() { @line.pan(direction) }
@@ -54,20 +76,13 @@ pub fn Round.zoom_in(edit self, split: Split) {
   if @is_over() or not @puzzle.kind.offer.has(split) { return }
   @splits_made += 1
   @line.zoom_in(split)
-  if locate(@line.stretch(), @puzzle.target) is :on_tick(n) {
-    proof a_tick_on_the_target_reaches_it(@line.stretch(), n, @line.splits, @puzzle.target)
-    @outcome = :found
-  }
-}
 
-proof fn a_tick_on_the_target_reaches_it(
-  stretch: Stretch,
-  n: Int,
-  splits: [Split],
-  target: Fraction,
-) {
-  require stretch.scale.value() == scale_of(splits), gap(stretch, n, target) == 0
-  claim reaches(splits, target)
+  // The wider views are the ones that there were before.
+  prove @line.splits[..@line.splits.size - 1] == (old @line).splits
+  prove @line.index.value() / split.parts == (old @line).index.value()
+
+  proof locate_finds_the_ticks(@line.stretch(), @line.splits, @line.index.value(), @puzzle.target)
+  if locate(@line.stretch(), @puzzle.target) is :on_tick(_) { @outcome = :found }
 }
 
 // The player says that no tick can land on the target. If they're wrong, the hunt goes on.
