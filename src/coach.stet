@@ -32,11 +32,15 @@ pub data Trouble { topic: Topic, rounds_owed: Int }
 
 pub type Coach {
   rng: random.Rng,
-  lessons_passed: Size = 0,
   last_target: Fraction? = none,
+  pub readonly lessons_passed: Size = 0,
   pub readonly troubles: List<Trouble> = [],  // The one that has waited longest is first.
   pub readonly is_reviewing: Bool = false,    // The last puzzle was chosen from the troubles.
 }
+  claim every trouble in @troubles { trouble.rounds_owed >= 1 }
+  claim every i in 0..@troubles.size {
+    every j in 0..i { @troubles[i].topic != @troubles[j].topic }
+  }
 
 pub fn Coach.new(seed: Int) -> Coach { Coach { rng: random.new(seed) } }
 
@@ -44,10 +48,28 @@ pub spec fn Coach.is_troubled_by(self, topic: Topic) -> Bool {
   any trouble in @troubles { trouble.topic == topic }
 }
 
+// How many more clean rounds in a row the topic needs.
+pub spec fn Coach.rounds_owed(self, topic: Topic) -> Int {
+  claim (result > 0) == @is_troubled_by(topic)
+
+  at = @place_in_line(topic) else return 0
+  @troubles[at].rounds_owed
+}
+
+// How many troubles are ahead of this one.
+pub spec fn Coach.place_in_line(self, topic: Topic) -> Int? {
+  @troubles.find_where(trouble => trouble.topic == topic)
+}
+
 pub fn Coach.deal(edit self) -> Puzzle {
   claim @is_reviewing == (not old @is_reviewing and @troubles.size > 0)
   claim if @is_reviewing { result.topic() == @troubles[0].topic }
-  claim @troubles == old @troubles
+  claim if not @is_reviewing and @lessons_passed < lessons.size {
+    lesson = lessons[@lessons_passed]
+    result.kind == lesson.kind and lesson.denominators.has(result.topic().denominator)
+  }
+
+  claim @troubles == old @troubles and @lessons_passed == old @lessons_passed
 
   @is_reviewing = not @is_reviewing and @troubles.size > 0
   topic = if @is_reviewing { @troubles[0].topic } else { lesson_topic(edit @rng, @lessons_passed) }
@@ -70,13 +92,31 @@ fn lesson_topic(edit rng: random.Rng, lessons_passed: Size) -> Topic {
 pub fn Coach.record(edit self, topic: Topic, was_clean: Bool) {
   claim if not was_clean { @is_troubled_by(topic) }
 
+  // It takes two clean rounds to settle a topic, and a slip between them starts the count again.
+  claim @rounds_owed(topic) == if was_clean { max((old self).rounds_owed(topic) - 1, 0) } else { 2 }
+
   // A trouble is never forgotten because of a round on something else.
   claim every trouble in old @troubles { trouble.topic == topic or @troubles.has(trouble) }
+  claim every other: Topic {
+    other == topic or @rounds_owed(other) == (old self).rounds_owed(other)
+  }
+
+  // The topic goes to the back of the line, and those that were behind it move up.
+  claim @place_in_line(topic) is not some(at) or at == @troubles.size - 1
+  claim every other: Topic {
+    if other != topic and (old self).place_in_line(other) is some(before) {
+      was_behind = (old self).place_in_line(topic) is some(ahead) and ahead < before
+      @place_in_line(other) is some(after) and after == if was_behind { before - 1 } else { before }
+    }
+  }
+
+  claim @lessons_passed == old @lessons_passed + if was_clean and not @is_reviewing { 1 } else { 0 }
+  claim @is_reviewing == old @is_reviewing
 
   if was_clean and not @is_reviewing { @lessons_passed += 1 }
-  owed = @troubles.first_where(trouble => trouble.topic == topic)?.rounds_owed else 0
+  listed = @troubles.find_where(trouble => trouble.topic == topic)
+  owed = if listed is some(at) { @troubles.remove(at).rounds_owed } else { 0 }
   rounds_owed = if was_clean { owed - 1 } else { rounds_to_settle }
-  @troubles.retain(trouble => trouble.topic != topic)
   if rounds_owed > 0 { @troubles.push(Trouble { topic, rounds_owed }) }
 }
 

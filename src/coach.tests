@@ -67,3 +67,72 @@ test "every trouble gets its turn, even if none is ever settled" (seed: Int, his
 
   expect waiting.is_empty()
 }
+
+test "only a clean round on new material moves on to the next lesson" {
+  var coach = Coach(1)
+  _ = coach.play(false)
+  expect coach.lessons_passed == 0
+  _ = coach.play(true)
+  expect coach.is_reviewing and coach.lessons_passed == 0
+  expect lessons[0].denominators.has(coach.play(true).denominator) and coach.lessons_passed == 1
+}
+
+// The model keeps only the rounds that were played, and reads NOTES.md's rules off them.
+data Played { topic: Topic, was_clean: Bool, was_review: Bool }
+
+// Returns the topics with a slip in their last two rounds, the one that has waited longest first.
+fn troubles_after(history: [Played]) -> List<Topic> {
+  var waiting = List<Topic>()
+  for at, played in history {
+    on_topic = history.filter(other => other.topic == played.topic)
+    is_latest = history[at + 1..].all(later => later.topic != played.topic)
+    if is_latest and on_topic.last_items(2).any(other => not other.was_clean) {
+      waiting.push(played.topic)
+    }
+  }
+
+  waiting
+}
+
+test "the topics agree with a model that goes by the history" (seed: Int, results: [Bool; 60]) {
+  var coach = Coach(seed), history = List<Played>()
+  for was_clean in results {
+    waiting = troubles_after(history)
+    expect coach.troubles.map(trouble => trouble.topic) == waiting
+
+    was_review = not waiting.is_empty() and history.last()?.was_review != true
+    passed = history.count(played => played.was_clean and not played.was_review)
+    topic = coach.play(was_clean)
+    if was_review {
+      expect topic == waiting[0]
+    } else if lessons.get(passed) is some(lesson) {
+      expect topic.kind == lesson.kind and lesson.denominators.has(topic.denominator)
+    } else {
+      expect all_topics().has(topic)
+    }
+
+    history.push(Played { topic, was_clean, was_review })
+  }
+}
+
+test "after the last of the 15 lessons, every topic still comes up" {
+  var coach = Coach(1), unseen = all_topics()
+  expect lessons.size == 15
+  for _ in lessons { _ = coach.play(true) }
+  for _ in 0..1500 {
+    topic = coach.play(true)
+    unseen.retain(other => other != topic)
+  }
+
+  expect unseen.is_empty()
+}
+
+test "a target doesn't come twice running, unless its topic has no other" (seed: Int) {
+  var coach = Coach(seed), last: Fraction? = none
+  for _ in 0..20 {
+    puzzle = coach.deal()
+    expect puzzle.target != last or puzzle.topic().puzzles().size == 1
+    coach.record(puzzle.topic(), false)
+    last = puzzle.target
+  }
+}
