@@ -1,7 +1,8 @@
 // A sitting: one round after another.
 import ./coach { Coach }
 import ./line { Direction }
-import ./round { Round }
+import ./round { Round, has_tick_on }
+import ./route { can_be_reached }
 import ./split { Split }
 
 pub type Action =
@@ -35,6 +36,45 @@ pub fn Game.round_number(self) -> Int {
 }
 
 pub fn Game.act(edit self, action: Action) {
+  spec before = old @round
+  spec puzzle = before.puzzle
+  spec is_reachable = can_be_reached(puzzle.target, puzzle.kind.offer)
+
+  // A split that's on offer divides the selected segment, and counts. It's the only way to a find.
+  claim if not before.is_over() {
+    if action is :zoom_in(split) and puzzle.kind.offer.has(split) {
+      @round.line.splits == before.line.splits + [split]
+        and @round.line.index.value() == before.line.index.value() * split.parts
+        and @round.splits_made == before.splits_made + 1
+        and (@round.outcome == :found)
+          == has_tick_on(puzzle.target, @round.line.splits, @round.line.index.value())
+    } else {
+      @round.splits_made == before.splits_made and @round.outcome != :found
+    }
+  }
+
+  // In any kind of round, a right call wins, and a wrong one is answered.
+  claim if not before.is_over() {
+    (@round.outcome == :spotted) == (action is :call_unreachable and not is_reachable)
+      and (@notice == :can_be_reached) == (action is :call_unreachable and is_reachable)
+      and (@round.outcome == :shown) == (action is :give_up)
+  }
+
+  // Help is a hint, or a wrong call in a round that asks. It's never forgotten.
+  claim if not before.is_over() {
+    is_wrong_call = action is :call_unreachable and is_reachable and puzzle.kind.asks_to_spot
+    @round.had_help == (before.had_help or action is :take_hint or is_wrong_call)
+  }
+
+  // A round keeps its puzzle, and stays as it ended until the player goes on to a fresh one.
+  claim if not before.is_over() {
+    @round.puzzle == puzzle
+  } else if action is :next_round {
+    @round == Round(@round.puzzle)
+  } else {
+    @round == before
+  }
+
   // The coach hears of every round that went badly.
   claim if not (old @round).is_over() and @round.is_over() and not @round.is_clean() {
     @coach.is_troubled_by(@round.puzzle.topic())

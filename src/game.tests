@@ -56,3 +56,21 @@ test "calling a target unreachable costs nothing in a round that doesn't ask" {
   game.solve()
   expect game.round.is_clean() and game.notice is none
 }
+
+test "a call is judged rightly on every puzzle, and a wrong one costs only if the round asks" {
+  for puzzle in all_puzzles() {
+    // No denominator in the lessons has more than four of any factor.
+    finest_scale = if puzzle.kind == :spot_decimal { 10.pow(8) } else { 30.pow(8) }
+    is_reachable = puzzle.target.numerator * finest_scale % puzzle.target.denominator == 0
+    var game = game_with(Round(puzzle))
+    game.act(:call_unreachable)
+    if is_reachable {
+      expect game.notice == :can_be_reached and not game.round.is_over()
+      game.solve()
+      expect game.round.outcome == :found
+      expect game.round.is_clean() == (puzzle.kind is not :spot_any | :spot_decimal)
+    } else {
+      expect game.notice is none and game.round.outcome == :spotted and game.round.is_clean()
+    }
+  }
+}
