@@ -1,6 +1,9 @@
 // A sitting: one round after another.
+part proofs/game
+
 import ./coach { Coach }
 import ./line { Direction }
+import ./puzzle { Topic }
 import ./round { Round, has_tick_on }
 import ./route { can_be_reached }
 import ./split { Split }
@@ -24,6 +27,9 @@ pub type Game {
   pub readonly rounds_played: Size = 0,
   pub readonly clean_rounds: Size = 0,
 }
+  claim @round.is_over()
+    or not @coach.is_reviewing
+    or @coach.place_in_line(@round.puzzle.topic()) == 0
 
 pub fn Game.new(seed: Int) -> Game {
   var coach = Coach(seed)
@@ -35,10 +41,22 @@ pub fn Game.round_number(self) -> Int {
   @rounds_played + if @round.is_over() { 0 } else { 1 }
 }
 
+// The most rounds that can start until one is on this topic, counting that one. It's 0 during such
+// a round, and none if the topic isn't a trouble.
+pub spec fn Game.longest_wait(self, topic: Topic) -> Int? {
+  ahead = try @coach.place_in_line(topic)
+  if not @round.is_over() and @round.puzzle.topic() == topic { return 0 }
+  if not @coach.is_reviewing { return 2 * ahead + 1 }
+  if @round.is_over() { 2 * ahead + 2 } else { 2 * ahead }
+}
+
+spec fn ends_round(before: Round, after: Round) -> Bool { not before.is_over() and after.is_over() }
+
 pub fn Game.act(edit self, action: Action) {
   spec before = old @round
   spec puzzle = before.puzzle
   spec is_reachable = can_be_reached(puzzle.target, puzzle.kind.offer)
+  spec starts_round = before.is_over() and action is :next_round
 
   // A split that's on offer divides the selected segment, and counts. It's the only way to a find.
   claim if not before.is_over() {
@@ -76,8 +94,44 @@ pub fn Game.act(edit self, action: Action) {
   }
 
   // The coach hears of every round that went badly.
-  claim if not (old @round).is_over() and @round.is_over() and not @round.is_clean() {
-    @coach.is_troubled_by(@round.puzzle.topic())
+  claim if ends_round(before, @round) and not @round.is_clean() {
+    @coach.is_troubled_by(puzzle.topic())
+  }
+
+  // What a topic owes changes only when a round on it ends: to two after a slip, or down by one.
+  claim every topic: Topic {
+    owed = (old @coach).rounds_owed(topic)
+    @coach.rounds_owed(topic)
+      == if not ends_round(before, @round) or topic != puzzle.topic() {
+        owed
+      } else if @round.is_clean() {
+        max(owed - 1, 0)
+      } else {
+        2
+      }
+  }
+
+  // Only a perfect round counts as one, and only one on new material passes a lesson.
+  claim {
+    is_perfect = ends_round(before, @round) and @round.is_clean()
+    is_pass = is_perfect and not @coach.is_reviewing
+    @clean_rounds == old @clean_rounds + (if is_perfect { 1 } else { 0 })
+      and @coach.lessons_passed == (old @coach).lessons_passed + if is_pass { 1 } else { 0 }
+  }
+
+  // While there's trouble, every other round goes back to the topic that has waited longest.
+  claim if starts_round {
+    @coach.is_reviewing == (not (old @coach).is_reviewing and @coach.troubles.size > 0)
+      and (not @coach.is_reviewing or @round.puzzle.topic() == (old @coach).troubles[0].topic)
+  } else {
+    @coach.is_reviewing == (old @coach).is_reviewing
+  }
+
+  // No trouble waits forever. Each new round brings its turn closer, and nothing puts it off.
+  claim every topic: Topic {
+    if (old self).longest_wait(topic) is some(wait) and wait > 0 {
+      @longest_wait(topic) is some(left) and left <= if starts_round { wait - 1 } else { wait }
+    }
   }
 
   @notice = none
