@@ -25,6 +25,78 @@ test "a round whose target may be out of reach says so" {
   expect hunt(each(Kind.spot_any, Kind.spot_decimal), 1, 7, "").contains("press x if no tick can")
 }
 
+// Returns the question and the line below it.
+fn goal(screen: Str) -> List<Text> { screen.lines()[1..3].map(row => "{row.trim()}") }
+
+test "each kind of round asks its own question, and names the splits on offer" {
+  expect goal(hunt(:simple, 3, 8, "")) == [
+    "Find 3/8 (three eighths).",
+    "Split into 2, 3, 5 or 10 parts. Use as few splits as you can.",
+  ]
+
+  expect goal(hunt(:spot_any, 3, 8, "")) == [
+    "Can you reach 3/8 (three eighths)?",
+    "Split into 2, 3, 5 or 10. Find it, or press x if no tick can ever land on it.",
+  ]
+
+  expect goal(hunt(:spot_decimal, 3, 8, "")) == [
+    "Does 3/8 (three eighths) end as a decimal?",
+    "Split only into 10. Find it, or press x if no tick can ever land on it.",
+  ]
+}
+
+// README.md's table of keys.
+table meaning(key: Char) -> Action? {
+  '<'           => :pan(:left)
+  '>'           => :pan(:right)
+  '2'           => :zoom_in(:two)
+  '3'           => :zoom_in(:three)
+  '5'           => :zoom_in(:five)
+  '0'           => :zoom_in(:ten)
+  '^' or '\x7f' => :zoom_out
+  'x' or 'X'    => :call_unreachable
+  'h' or 'H'    => :take_hint
+  's' or 'S'    => :give_up
+  '\r' or ' '   => :next_round
+  else          => none
+}
+
+test "each key does what it's listed as doing, and no other key changes the game" {
+  // In the first of these rounds each move has an effect of its own, and the second is over.
+  game = game_with(played(:spot_any, 1, 7, each("3>", "x")))
+  var keys: List<Char> = ['\r', '\t']
+  for code in 32..128 { keys.push(Char(u8(code))) }
+  for key in keys {
+    var app = App { game, shows_help: false }, expected = copy game
+    _ = screen_after(edit app, "{key}")
+    if meaning(key) is some(action) { expected.act(action) }
+    expect app.game.round == expected.round and app.game.notice == expected.notice
+  }
+}
+
+test "x wins a round whose target is out of reach" {
+  screen = hunt(each(Kind.spot_any, Kind.spot_decimal), 1, 7, "x")
+  expect screen.contains("Right! No tick can ever land on 1/7")
+  expect screen.contains("Perfect rounds: 1")
+}
+
+test "x on a target that can be reached is answered, and the hunt goes on" {
+  kind = each(Kind.simple, Kind.spot_any, Kind.spot_decimal)
+  screen = hunt(kind, 3, 6, "x")
+  expect screen.contains("This one can be reached. Keep looking.") and not screen.contains("Right!")
+
+  found = hunt(kind, 3, 6, "x0")
+  expect found.contains("Found it") and not found.contains("can be reached")
+  expect found.contains("Perfect rounds: {if kind is :simple { 1 } else { 0 }}")
+}
+
+test "the title says when a round is for practice" {
+  expect not hunt(:simple, 1, 2, "2\r").contains("practice again")
+  screen = hunt(:simple, 5, 12, "s\r")
+  expect screen.contains("Round 2 (practice again)   Perfect rounds: 0")
+  expect goal(screen)[0].contains("/12 (")
+}
+
 test "the keys pan and zoom" {
   expect hunt(:simple, 7, 12, "2>3>><").contains("Selected: 4/6 to 5/6")
   expect hunt(:simple, 7, 12, "510^").contains("Selected: 0/5 to 1/5")
