@@ -41,3 +41,16 @@ test "a target that's out of reach is explained by the factor that's missing" {
   expect lines[1].contains("never gives a multiple of 3") and lines[2].contains("0.41666...")
   expect told(:spot_any, 5, 21, "s")[1].contains("never gives a multiple of 7")
 }
+
+test "a find after a hint or a wrong call isn't called perfect" {
+  expect told(:spot_any, 21, 28, each("h2>2", "x2>2"))[0]
+    == "Found it by a shortest route, with some help."
+}
+
+test "one spare split isn't called perfect" {
+  expect told(:simple, 1, 2, "3>2")[0] == "Found it, in 1 split more than it needs."
+}
+
+test "giving up on a target that's out of reach isn't called right" {
+  expect told(:spot_any, 1, 7, "s")[0] == "No tick can ever land on 1/7 with these splits."
+}
