@@ -1,6 +1,7 @@
 import ./coach { all_puzzles }
 import ./game { game_with }
-import ./puzzle { Kind }
+import ./puzzle { Kind, Puzzle }
+import ./reading { between, read_figures, read_words }
 import ./round { played }
 
 // Types the keys, with <, > and ^ for the arrows, and returns the text on the screen.
@@ -15,6 +16,8 @@ fn hunt(kind: Kind, numerator: Int, denominator: Int, keys: Str) -> Text {
   var app = App { game: game_with(played(kind, numerator, denominator, "")), shows_help: false }
   screen_after(edit app, keys)
 }
+
+fn starting_on(puzzle: Puzzle) -> App { App { game: game_with(Round(puzzle)), shows_help: false } }
 
 test "a round says what to find, but not where it is" {
   screen = hunt(:simple, 7, 12, "")
@@ -118,7 +121,7 @@ test "a find marks the target, and is compared with the shortest route" {
 
 test "every puzzle and its answer fit on 80 columns by 24 rows" {
   for puzzle in all_puzzles() {
-    var app = App { game: game_with(Round(puzzle)), shows_help: false }
+    var app = starting_on(puzzle)
     screen = screen_after(edit app, "s")
     expect not screen.contains("…") and screen.contains("Same point")
   }
@@ -177,4 +180,24 @@ test "the instructions can be read again without losing a round or skipping a ve
 
 test "the example in the instructions works" {
   expect hunt(:simple, 5, 6, "2>3").contains("Perfect!")
+}
+
+// Returns the target in figures and in words, as the question gives it.
+fn named_target(screen: Str) -> (Text, Text) {
+  question = goal(screen)[0]
+  figures = question.cut_text(" (").0.words().filter(word => word[0].is_digit()).join(" ")
+  (figures, between(question, "(", ")"))
+}
+
+test "the figures and the words on the screen name the target of every puzzle" {
+  for puzzle in all_puzzles() {
+    var app = starting_on(puzzle)
+    (figures, words) = named_target(screen_after(edit app, ""))
+    expect read_figures(figures).equals(puzzle.target.numerator, puzzle.target.denominator)
+
+    // The words name the same parts as the figures, so 6/8 isn't read out as three fourths.
+    expect read_words(words) == read_figures(figures)
+    expect figures.has('.') == (puzzle.kind == :decimal)
+    expect figures.has(' ') == (puzzle.kind == :mixed) and not figures.starts_with("0 ")
+  }
 }
