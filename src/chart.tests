@@ -1,3 +1,4 @@
+import ./reading { read_digits, read_figures }
 import ./split { Split }
 
 // Makes each split, selects that one of its parts, and returns the rows that are drawn.
@@ -58,4 +59,29 @@ test "any line can be drawn at any size" (
 
 test "the widest label on the last tick isn't cut off" {
   expect drawn(List.filled(40, (Split.two, 0)), (80, 5), Options {})[2].ends_with("1099…7776")
+}
+
+// Three splits are as many as leave room for every digit.
+test "every label is the position of its tick" (path: [(Split, Part); 3], prefers_decimal: Bool) {
+  var steps = List<(Split, Int)>(), index = 0, scale = 1
+  for (split, part) in path {
+    first = index * split.parts
+    index = first + part % split.parts
+    scale *= split.parts
+    steps.push((split, part % split.parts))
+
+    rows = drawn(steps, (80, 5), Options { prefers_decimal })
+    expect rows[0].words().map(word => read_digits(word))
+      == List.filled_by(split.parts + 1, n => first + n)
+    expect rows[2].words().map(word => read_digits(word)) == List.filled(split.parts + 1, scale)
+
+    // A second name is centered under its tick.
+    names = (rows.get(4) else "").pad_end(80)
+    for n in 0..=split.parts {
+      column = margin + n * 70 / split.parts
+      if names[column] == ' ' { continue }
+      name = names[..column].cut_last(' ').1 else panic("the margin is blank")
+      expect read_figures(name + names[column..].cut(' ').0).equals(first + n, scale)
+    }
+  }
 }

@@ -1,4 +1,5 @@
 import ./coach { all_puzzles }
+import ./round { played }
 
 pub fn game_with(take round: Round) -> Game { Game { ..Game(1), round } }
 
@@ -73,4 +74,20 @@ test "a call is judged rightly on every puzzle, and a wrong one costs only if th
       expect game.notice is none and game.round.outcome == :spotted and game.round.is_clean()
     }
   }
+}
+
+test "the summary lists each troubled denominator once, in lowest terms and in order" {
+  var game = Game(1)
+  game.solve()
+  expect game.summary() == "Rounds played: 1. Perfect rounds: 1."
+  for round in [
+    played(:simple, 1, 12, ""),
+    played(:unreduced, 6, 8, ""),
+    played(:simple, 1, 4, ""),
+  ] {
+    game = Game { ..game, round }
+    game.act(:give_up)
+  }
+
+  expect game.summary() == "Rounds played: 4. Perfect rounds: 1. Denominators to practice: 4, 12."
 }

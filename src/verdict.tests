@@ -1,4 +1,6 @@
+import ./coach { all_puzzles }
 import ./puzzle { Kind }
+import ./reading { between, read_digits, read_figures }
 import ./round { played }
 
 fn told(kind: Kind, numerator: Int, denominator: Int, moves: Str) -> List<Text> {
@@ -53,4 +55,59 @@ test "one spare split isn't called perfect" {
 
 test "giving up on a target that's out of reach isn't called right" {
   expect told(:spot_any, 1, 7, "s")[0] == "No tick can ever land on 1/7 with these splits."
+}
+
+// Returns the whole part and the first places, by long division.
+fn divided_out(top: Int, bottom: Int, places: Int) -> Text {
+  var digits = "{top / bottom}.", left = top % bottom
+  for _ in 0..places {
+    digits.add_int(left * 10 / bottom)
+    left = left * 10 % bottom
+  }
+
+  digits
+}
+
+test "every form that's called the same point is the target, in every puzzle" {
+  for puzzle in all_puzzles() {
+    (top, bottom) = (puzzle.target.numerator, puzzle.target.denominator)
+    row = told(puzzle.kind, top, bottom, "s").last() else panic("the round is over")
+    for form in row.trim_prefix("Same point: ").cut_text(" (").0.split_text(" = ") {
+      if form.strip_suffix("...") is some(start) {
+        digits = start + between(row, "(the ", " repeats forever)").repeat(bottom)
+        expect digits == divided_out(top, bottom, digits.size - "{top / bottom}.".size)
+      } else {
+        expect read_figures(form).equals(top, bottom)
+      }
+    }
+  }
+}
+
+test "the reason that's given for each answer is true, in every puzzle" {
+  for puzzle in all_puzzles() {
+    (top, bottom) = (puzzle.target.numerator, puzzle.target.denominator)
+    needed = bottom / top.gcd(bottom)
+    reason = told(puzzle.kind, top, bottom, "s")[1]
+    if puzzle.shortest is none {
+      factor = read_digits(between(reason, "a multiple of ", "."))
+      made_of = if puzzle.kind == :spot_decimal { 10 } else { 30 }
+      expect factor > 1 and needed % factor == 0 and factor.gcd(made_of) == 1
+      expect reason.contains("2s, 3s and 5s") == (made_of == 30)
+      continue
+    }
+
+    steps = between(reason, "(", ")").split_text(", ").map(parts => "{parts}")
+    var scale = 1
+    for parts in steps { scale *= read_digits(parts) }
+    expect scale % needed == 0 and read_digits(between(reason, ":   ", " ")) == steps.size
+    expect reason.ends_with(
+      if scale > needed {
+        "because {needed} goes into {scale}."
+      } else if steps.size > 1 {
+        "because {steps.join(" × ")} = {needed}."
+      } else {
+        "({needed})."
+      }
+    )
+  }
 }

@@ -1,7 +1,7 @@
 import ./coach { all_puzzles }
 import ./game { game_with }
 import ./puzzle { Kind, Puzzle }
-import ./reading { between, read_figures, read_words }
+import ./reading { Reading, between, read_figures, read_words }
 import ./round { played }
 
 // Types the keys, with <, > and ^ for the arrows, and returns the text on the screen.
@@ -199,5 +199,55 @@ test "the figures and the words on the screen name the target of every puzzle" {
     expect read_words(words) == read_figures(figures)
     expect figures.has('.') == (puzzle.kind == :decimal)
     expect figures.has(' ') == (puzzle.kind == :mixed) and not figures.starts_with("0 ")
+  }
+}
+
+// Moves right until the segment that the screen calls selected holds the target, and splits it.
+fn split_at(edit app: App, target: Reading, parts: Str) -> Text {
+  for _ in 0..10 {
+    end = read_figures(
+      between(between(screen_after(edit app, ""), "Selected: ", "Splits"), "to ", " ")
+    )
+    if target.top * end.bottom < end.top * target.bottom { return screen_after(edit app, parts) }
+    _ = screen_after(edit app, ">")
+  }
+
+  panic("no segment holds the target")
+}
+
+// Reads the fraction that's stacked above the tick with the lowest ♦.
+fn marked_tick(screen: Str) -> Reading {
+  rows = screen.lines()
+  marked = rows.find_last_where(row => row.contains("♦")) else panic("nothing is marked")
+  ticks_before = rows[marked].cut_text("♦").0.count("┼")
+  read_figures(
+    "{word_at(rows[marked - 3], ticks_before)}/{word_at(rows[marked - 1], ticks_before)}"
+  )
+}
+
+fn word_at(row: Str, position: Int) -> Text {
+  row.words().get(position) else panic("{row} is short")
+}
+
+test "a player who goes by the screen alone wins every puzzle by the route that it shows" {
+  set_time_limit(120s)
+  for puzzle in all_puzzles() {
+    var quitter = starting_on(puzzle), app = starting_on(puzzle)
+    answer = screen_after(edit quitter, "s")
+    if answer.contains("No tick can ever land") {
+      expect screen_after(edit app, "x").contains("Right!")
+      continue
+    }
+
+    target = read_words(named_target(answer).1)
+    var screen = ""
+    for parts in between(between(answer, "Shortest:", "."), "(", ")").split_text(", ") {
+      expect not screen.contains("Found it")
+      screen = split_at(edit app, target, parts)
+    }
+
+    expect screen.contains("Perfect!")
+    expect marked_tick(screen).equals(target.top, target.bottom)
+    expect marked_tick(answer) == marked_tick(screen)
   }
 }
