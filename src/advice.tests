@@ -66,3 +66,31 @@ test "following the hints takes a shortest route" {
     expect round.outcome == :found
   }
 }
+
+test "a player who has lost the target is told the way back, by a hint too" {
+  past = played(:simple, 7, 12, ">2")
+  expect on_progress(past)
+    == "7/12 isn't in view. It's further to the left. Press ↑ to zoom out, and pan that way."
+  expect hint(past) == on_progress(past)
+  expect on_progress(played(:simple, 7, 12, "22")).contains("further to the right.")
+  expect hint(played(:simple, 7, 12, ">>>>>"))
+    == "7/12 isn't in view. It's further to the left. Pan that way."
+}
+
+test "a split that does no good is explained, and marks the target" {
+  useless = played(:simple, 7, 12, "5")
+  expect on_progress(useless)
+    == "That split didn't help: the ♦ at 7/12 is 11/12 of the way along its segment, and 5 shares no factor with 12. Try a split that does."
+
+  circle = played(:simple, 1, 3, "22")
+  expect on_progress(circle)
+    .contains("is 1/3 of the way along its segment, just as it was 2 splits ago.")
+  expect on_progress(circle).ends_with("Try a different split.")
+  expect is_target_marked(useless) and is_target_marked(circle)
+}
+
+test "a round that asks doesn't promise that another split will help" {
+  expect on_progress(played(:spot_any, 2, 7, "2")).ends_with("watch for a pattern.")
+  expect on_progress(played(:spot_decimal, 1, 3, "0")).ends_with("never ends.")
+  expect hint(played(:spot_any, 3, 14, "2")).ends_with("a number that 7 goes into?")
+}

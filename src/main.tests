@@ -47,3 +47,8 @@ test "a seed chooses the targets" {
   denominator = Game(seed).round.puzzle.target.denominator
   expect main() == 0 and Stdout.out.contains("Denominators to practice: {denominator}.")
 }
+
+test "a seed that isn't a number is refused" {
+  Env.arguments = ["--seed", "three"]
+  expect main() == 2 and Terminal.mode is :normal
+}

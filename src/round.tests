@@ -59,3 +59,8 @@ test "a round that's over stays as it ended" {
   ending = each("2", "s")
   expect played(:simple, 1, 2, "{ending}>3^^hxs") == played(:simple, 1, 2, ending)
 }
+
+test "giving up on a target that's out of reach shows its first decimal places" {
+  line = played(:spot_any, 1, 7, "2s").line
+  expect "{line.index}/{line.scale}" == "142/1000"
+}

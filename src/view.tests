@@ -105,6 +105,20 @@ test "the keys pan and zoom" {
   expect hunt(:simple, 7, 12, "510^").contains("Selected: 0/5 to 1/5")
 }
 
+test "the count on the screen includes splits that were taken back" {
+  expect hunt(:simple, 7, 12, "5^2").contains("Splits: 2")
+}
+
+test "ticks are also named as decimals when the target is one" {
+  expect hunt(:decimal, 35, 100, "5").contains("0.2 ")
+  expect not hunt(:simple, 7, 20, "5").contains("0.2 ")
+}
+
+test "the row of keys lists the splits on offer" {
+  expect hunt(:spot_decimal, 1, 3, "").contains("pan  0 split into 10")
+  expect hunt(each(Kind.simple, Kind.spot_any), 1, 3, "").contains("pan  2 3 5 0 split")
+}
+
 test "a split that isn't on offer is explained" {
   expect hunt(:spot_decimal, 1, 3, "3").contains("only splits into 10")
 }
@@ -174,7 +188,7 @@ test "the game opens with its instructions, which fit on the screen" {
 
 test "the instructions can be read again without losing a round or skipping a verdict" {
   expect hunt(:simple, 7, 12, "2>?").contains("Press Enter to play.")
-  expect hunt(:simple, 7, 12, "2>?\r").contains("Selected: 1/2 to 2/2")
+  expect hunt(:simple, 7, 12, "2>?{each("\r", " ", "?", "\x1b")}").contains("Selected: 1/2 to 2/2")
   expect hunt(:simple, 1, 2, "2?\r").contains("Perfect!")
 }
 
