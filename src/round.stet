@@ -42,11 +42,17 @@ pub spec fn has_tick_on(target: Fraction, splits: [Split], index: Int) -> Bool {
   reaches(splits, target) and first <= steps_to(target, splits) <= first + last.parts
 }
 
+// How many whole steps the target is from 0, after these splits.
 pub spec fn steps_to(target: Fraction, splits: [Split]) -> Int {
   target.numerator * scale_of(splits) / target.denominator
 }
 
-pub fn Round.new(take puzzle: Puzzle) -> Round { Round { puzzle, line: Line.new() } }
+pub fn Round.new(take puzzle: Puzzle) -> Round {
+  claim not result.is_over() and not result.had_help and result.splits_made == 0
+  claim result.line.splits.is_empty() and result.line.index.value() == 0
+
+  Round { puzzle, line: Line.new() }
+}
 
 pub fn Round.is_over(self) -> Bool { @outcome is not none }
 
