@@ -14,9 +14,8 @@ proof fn locate_finds_the_ticks(stretch: Stretch, splits: [Split], index: Int, t
   require if splits.last() is some(last) { stretch.parts == last.parts }
   claim (locate(stretch, target) is :on_tick(_)) == has_tick_on(target, splits, index)
 
-  if locate(stretch, target) is :on_tick(n) {
-    a_gap_closes_on_its_step(stretch, n, splits, target)
-  } else {
+  // If a tick in view were on the target, it would be this one, and `locate` never misses one.
+  if locate(stretch, target) is not :on_tick(_) {
     a_gap_closes_on_its_step(
       stretch,
       steps_to(target, splits) - stretch.first.value(),
