@@ -18,10 +18,11 @@
 - Panning stays inside the segment that was split last. To go elsewhere, zoom out.
 - A tick has to be in view to find the target, so the right splits in the wrong segment find nothing.
 - The target isn't marked on the line until the round is over or the player has had help, except right after a split that did no good.
-- A round is perfect if it's won with no hint, no wrong call and no spare split. Exploring a target that's out of reach costs nothing.
+- A round is perfect if it's won with no hint, no wrong call in a round that asks, and no spare split. Exploring a target that's out of reach costs nothing.
 - A wrong "can't be reached" leaves the round going. In a round that doesn't ask, it costs nothing.
 - A round that asks whether a fraction ends as a decimal offers only splits into 10. All others offer all four.
 - Any finished round that isn't perfect is trouble. Trouble is kept for a topic, which is a kind of round and a denominator in lowest terms, so 6/8 counts as fourths.
 - While there's trouble, every other round goes back to the topic that has waited longest. Two perfect rounds in a row on a topic settle it.
 - Each perfect round on new material moves on to the next of 15 lessons. After the last, they come at random, without end.
+- The same target doesn't come twice running, unless its topic has no other.
 - A number that's too long for its place has its middle digits replaced by "…".

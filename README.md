@@ -33,14 +33,27 @@ It's laid out for a UTF-8 terminal of at least 80 columns by 24 rows.
 | q | Quit, and print the denominators to practice |
 
 ## What's proved
-- A split finds the target just when one of the new ticks is exactly on it, at any depth.
-- Equivalent fractions fall on the same tick, or between the same two ticks.
-- The shortest route uses only the splits on offer, it makes steps that fit the target exactly, and no such route is shorter. No find takes fewer splits.
-- A target is held to be out of reach just when no route reaches it, and in a round that asks, saying so wins just then. No other round has such a target: each is checked as it's made, by the proved route finder.
-- A round that goes badly puts its denominator on the practice list, and no round on another topic takes it off. While the list isn't empty, every other round is on its first topic.
+These hold for any moves, in any order and at any depth. The proofs start at the move that a key stands for, and end at the state of the game and the verdict's headline. They don't cover reading the keys or drawing the screen, and they're about calls that return: they don't rule out a panic.
+
+- **Finds.** Unless you give up, the target is found just when a tick in view is exactly on it. Only a split can find it, and every split that's made counts, even if it's taken back.
+- **Equal numbers.** Equivalent fractions fall on the same tick, or between the same two ticks. How a target is written on the screen is only tested.
+- **Fair targets.** No target is a whole number, and none is out of reach unless the round asks about that. Each is checked as it's made, by the proved route finder, and no other target is refused.
+- **Calls.** In any round, saying that the target can't be reached wins just when no route reaches it. Otherwise the hunt goes on, and the game has the reply that it can be reached. Showing that reply is only tested.
+- **The shortest route** uses only the splits on offer, it makes steps that fit the target exactly, and no such route is shorter. No find takes fewer splits. That you can follow it by panning is only tested.
+- **Perfect rounds.** A round is perfect just when it's won with no hint, no wrong call in a round that asks and, for a find, no spare split. The headline says "Perfect!" just for such a find, "Found it" just for a find, and "Right!" just for a right call.
+- **Trouble.** A round that isn't perfect puts its topic on the practice list, and the topic leaves it just when two rounds in a row on it are perfect. While the list isn't empty, every other round is on the topic that has waited longest, so with n topics on the list, each comes up within 2n rounds.
+- **Lessons.** Until the last is passed, new material comes from the current lesson, and just a perfect round on new material moves on to the next.
 
 ## What's only tested
-- Every puzzle that can be dealt is played to the end by its stated route, and each lesson has puzzles.
-- Panning, and which segment is selected after zooming out, are compared with a simple model.
-- What counts as a perfect round, when a topic leaves the practice list, and that each gets its turn.
-- The keys, and all that's on the screen: the drawing, its labels, numbers in figures and in words, hints and explanations.
+For every puzzle in the lessons, which are all that can be dealt:
+- The figures and the words on the screen both name the target, and so does each form that the verdict calls the same point. The reason that it gives for the route, or for there being none, is true.
+- A player who reads only the screen wins by the route that it shows, and the ♦ ends on a tick that's labeled with the target. Giving up shows the same tick.
+- Following the hints takes a shortest route, and splits into 10 come full circle just when the decimal repeats.
+
+And otherwise:
+- Every topic in the lessons has puzzles. Dealing would panic on one that had none.
+- Each key makes the move that's listed above, and no other printable key changes the game.
+- A pan or a zoom out reaches the line. Where it then leaves the selection is proved.
+- The labels on the ticks, on generated routes of up to three splits, and by examples beyond that.
+- The questions, the advice, the rest of the drawing and the summary, by examples.
+- The built program plays a round on a real terminal, and zooms 3,000 splits deep.
