@@ -61,14 +61,16 @@ pub spec fn Coach.place_in_line(self, topic: Topic) -> Int? {
   @troubles.find_where(trouble => trouble.topic == topic)
 }
 
+// Whether the current lesson has this topic. After the last lesson, any topic will do.
+pub spec fn Coach.is_in_lesson(self, topic: Topic) -> Bool {
+  lesson = lessons.get(@lessons_passed) else return true
+  topic.kind == lesson.kind and lesson.denominators.has(topic.denominator)
+}
+
 pub fn Coach.deal(edit self) -> Puzzle {
   claim @is_reviewing == (not old @is_reviewing and @troubles.size > 0)
   claim if @is_reviewing { result.topic() == @troubles[0].topic }
-  claim if not @is_reviewing and @lessons_passed < lessons.size {
-    lesson = lessons[@lessons_passed]
-    result.kind == lesson.kind and lesson.denominators.has(result.topic().denominator)
-  }
-
+  claim if not @is_reviewing { @is_in_lesson(result.topic()) }
   claim @troubles == old @troubles and @lessons_passed == old @lessons_passed
 
   @is_reviewing = not @is_reviewing and @troubles.size > 0

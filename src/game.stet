@@ -127,6 +127,8 @@ pub fn Game.act(edit self, action: Action) {
     @coach.is_reviewing == (old @coach).is_reviewing
   }
 
+  claim if starts_round and not @coach.is_reviewing { @coach.is_in_lesson(@round.puzzle.topic()) }
+
   // No trouble waits forever. Each new round brings its turn closer, and nothing puts it off.
   claim every topic: Topic {
     if (old self).longest_wait(topic) is some(wait) and wait > 0 {
