@@ -22,6 +22,12 @@ test "a circle of other splits isn't blamed on a decimal that ends" {
   expect not on_progress(round).contains("never ends")
 }
 
+test "thirtieths aren't called decimal places" {
+  // Each further split into 10 finds the target in part 3, but its decimal is 0.111...
+  said = on_progress(played(:simple, 1, 9, "30"))
+  expect said.starts_with("You've been here before") and not said.contains("decimal place")
+}
+
 fn Round.select_target(edit self) {
   while @place() is :off_right { @pan(:right) }
   :inside(part) = @place() else panic("the target is in view")
