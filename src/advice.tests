@@ -1,4 +1,5 @@
 import ./coach { all_puzzles }
+import ./puzzle { Puzzle }
 import ./round { played }
 
 test "a split brings the target closer, or doesn't, or loses it" {
@@ -49,6 +50,26 @@ test "tens come full circle just when the decimal does" {
     } else {
       expect progress(round) is :circling(cycle, _) and cycle.size == expansion.repeating.size
     }
+  }
+}
+
+type Denominator = Int where 2 <= it <= 60
+
+test "the advice speaks of decimal places just when tens go round among them" (
+  denominator: Denominator,
+  start: [Split; 2],
+) {
+  puzzle = Puzzle.of(:spot_any, Fraction(1, denominator)) else panic("it isn't whole")
+  var round = Round(puzzle), scale = 1
+  for split in copy start[..] + List.filled(8, Split.ten) {
+    round.select_target()
+    round.zoom_in(split)
+    if round.is_over() { return }
+    scale *= split.parts
+
+    are_ticks_decimal = scale == 10.pow("{scale}".size - 1)
+    is_circle_of_tens = progress(round) is :circling(cycle, _) and cycle.all(made => made is :ten)
+    expect on_progress(round).contains("decimal place") == (are_ticks_decimal and is_circle_of_tens)
   }
 }
 
