@@ -10,6 +10,7 @@ import ./place
 import ./round { Round }
 import ./route
 import ./split { Split }
+import ./tick { Tick }
 
 // The offsets are in lowest terms.
 pub type Progress =
@@ -77,7 +78,10 @@ fn on_circling(round: Round, cycle: [Split], offset: Fraction) -> Text {
   ago = cycle.size.with_noun("split", "splits")
   seen = "You've been here before: {describe(round, offset)}, just as it was {ago} ago."
   way_out = if round.puzzle.kind.asks_to_spot { "" } else { " Try a different split." }
-  if not cycle.all(each_split => each_split is :ten) {
+
+  // Among other ticks, such as thirtieths, the parts that come round aren't the decimal's digits.
+  are_ticks_decimal = Tick(round.line.stretch(), 0).in_decimal_places() is not none
+  if not are_ticks_decimal or not cycle.all(each_split => each_split is :ten) {
     return "{seen} Go on in the same way and it comes round again forever, as the digits of a repeating decimal do.{way_out}"
   }
 
