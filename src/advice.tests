@@ -116,6 +116,17 @@ test "a split that does no good is explained, and marks the target" {
   expect is_target_marked(useless) and is_target_marked(circle)
 }
 
+test "a good split that's taken back isn't blamed" {
+  said = on_progress(played(:simple, 7, 12, "5>>2^"))
+  expect not said.starts_with("That split didn't help")
+}
+
+test "a circle isn't miscounted after a split is taken back" {
+  // The target was last 1/3 of the way along at the start, which is three splits ago.
+  said = on_progress(played(:simple, 1, 3, "25^2"))
+  expect said.starts_with("You've been here before") and not said.contains("2 splits ago")
+}
+
 test "a round that asks doesn't promise that another split will help" {
   expect on_progress(played(:spot_any, 2, 7, "2")).ends_with("watch for a pattern.")
   expect on_progress(played(:spot_decimal, 1, 3, "0")).ends_with("never ends.")
