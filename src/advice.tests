@@ -1,5 +1,6 @@
 import ./coach { all_puzzles }
 import ./puzzle { Puzzle }
+import ./reading { between, read_digits }
 import ./round { played }
 
 test "a split brings the target closer, or doesn't, or loses it" {
@@ -125,6 +126,43 @@ test "a circle isn't miscounted after a split is taken back" {
   // The target was last 1/3 of the way along at the start, which is three splits ago.
   said = on_progress(played(:simple, 1, 3, "25^2"))
   expect said.starts_with("You've been here before") and not said.contains("2 splits ago")
+}
+
+// How far the target is along its segment, in units of 1 / its denominator.
+fn Round.remainder(self) -> Int {
+  var left = @puzzle.target.numerator
+  for split in @line.splits { left *= split.parts }
+  left % @puzzle.target.denominator
+}
+
+test "the advice is true of the splits that it points back to, whichever were taken back" (
+  denominator: Denominator,
+  moves: [Split?; 10],  // None zooms out.
+) {
+  puzzle = Puzzle.of(:spot_any, Fraction(1, denominator)) else panic("it isn't whole")
+  var round = Round(puzzle), made = List<Split>(), remainders: List<Int> = [1]
+  for move in moves {
+    if move is some(split) {
+      round.select_target()
+      round.zoom_in(split)
+      if round.is_over() { return }
+      made.push(split)
+      remainders.push(round.remainder())
+    } else {
+      round.zoom_out()
+    }
+
+    said = on_progress(round)
+    if said.contains("didn't help") {
+      blamed = if said.starts_with("That split") { made.last() } else { round.line.splits.last() }
+      expect blamed?.parts == read_digits(between(said, "segment, and ", " shares"))
+    }
+
+    if said.contains(" ago.") {
+      ago = read_digits(between(said, "just as it was ", " split"))
+      expect remainders[made.size - ago] == round.remainder()
+    }
+  }
 }
 
 test "a round that asks doesn't promise that another split will help" {
