@@ -17,7 +17,7 @@
 - A split that's taken back by zooming out still counts.
 - Panning stays inside the segment that was split last. To go elsewhere, zoom out.
 - A tick has to be in view to find the target, so the right splits in the wrong segment find nothing.
-- The target isn't marked on the line until the round is over or the player has had help, except right after a split that did no good.
+- The target isn't marked on the line until the round is over or the player has had help, except in a view that was made by a split that did no good. It's marked again on zooming out to that view.
 - Splits that go round in a circle are explained by the target's repeating decimal only if they're splits into 10, and the ticks are tenths, hundredths and so on.
 - A round is perfect if it's won with no hint, no wrong call in a round that asks, and no spare split. Exploring a target that's out of reach costs nothing.
 - A wrong "can't be reached" leaves the round going. In a round that doesn't ask, it costs nothing.

@@ -1,4 +1,4 @@
-// What the player is told during a round: how the last split went, and hints.
+// What the player is told during a round: how the split that made this view went, and hints.
 //
 // A split multiplies the target's offset along its segment by the number of parts, and keeps the
 // remainder, as a step of long division does. So once an offset comes back, the splits in between
@@ -50,11 +50,12 @@ fn direction_out_of_view(round: Round) -> Direction? {
 }
 
 // Working out where the target lies is the exercise. So it's marked only for a player who has had
-// help, or to show why a split did no good.
+// help, or to show why the split that made this view did no good.
 pub fn is_target_marked(round: Round) -> Bool {
   round.is_over() or round.had_help or progress(round) is :no_closer(_, _) | :circling(_, _)
 }
 
+// The player may have come to this view by zooming out, so this never speaks of the last move.
 pub fn on_progress(round: Round) -> Text {
   target = round.puzzle.in_figures()
   match progress(round) {
@@ -68,15 +69,16 @@ pub fn on_progress(round: Round) -> Text {
         "Try a split that does."
       }
 
-      "That split didn't help: {describe(round, offset)}, and {last.parts} shares no factor with {offset.denominator}. {next}"
+      "The split into {last.parts} didn't help: {describe(round, offset)}, and {last.parts} shares no factor with {offset.denominator}. {next}"
     }
     :circling(cycle, offset) => on_circling(round, cycle, offset)
   }
 }
 
 fn on_circling(round: Round, cycle: [Split], offset: Fraction) -> Text {
-  ago = cycle.size.with_noun("split", "splits")
-  seen = "You've been here before: {describe(round, offset)}, just as it was {ago} ago."
+  back = cycle.size.with_noun("split", "splits")
+  seen =
+    "You've been here before: {describe(round, offset)}, just as it is if you zoom out by {back}."
   way_out = if round.puzzle.kind.asks_to_spot { "" } else { " Try a different split." }
 
   // Among other ticks, such as thirtieths, the parts that come round aren't the decimal's digits.

@@ -108,24 +108,24 @@ test "a player who has lost the target is told the way back, by a hint too" {
 test "a split that does no good is explained, and marks the target" {
   useless = played(:simple, 7, 12, "5")
   expect on_progress(useless)
-    == "That split didn't help: the ♦ at 7/12 is 11/12 of the way along its segment, and 5 shares no factor with 12. Try a split that does."
+    == "The split into 5 didn't help: the ♦ at 7/12 is 11/12 of the way along its segment, and 5 shares no factor with 12. Try a split that does."
 
   circle = played(:simple, 1, 3, "22")
   expect on_progress(circle)
-    .contains("is 1/3 of the way along its segment, just as it was 2 splits ago.")
+    .contains("is 1/3 of the way along its segment, just as it is if you zoom out by 2 splits.")
   expect on_progress(circle).ends_with("Try a different split.")
   expect is_target_marked(useless) and is_target_marked(circle)
 }
 
 test "a good split that's taken back isn't blamed" {
   said = on_progress(played(:simple, 7, 12, "5>>2^"))
-  expect not said.starts_with("That split didn't help")
+  expect said.starts_with("The split into 5 didn't help")
 }
 
 test "a circle isn't miscounted after a split is taken back" {
-  // The target was last 1/3 of the way along at the start, which is three splits ago.
+  // The target was last 1/3 of the way along at the start, which is three splits ago but two out.
   said = on_progress(played(:simple, 1, 3, "25^2"))
-  expect said.starts_with("You've been here before") and not said.contains("2 splits ago")
+  expect said.starts_with("You've been here before") and said.contains("zoom out by 2 splits.")
 }
 
 // How far the target is along its segment, in units of 1 / its denominator.
@@ -140,27 +140,28 @@ test "the advice is true of the splits that it points back to, whichever were ta
   moves: [Split?; 10],  // None zooms out.
 ) {
   puzzle = Puzzle.of(:spot_any, Fraction(1, denominator)) else panic("it isn't whole")
-  var round = Round(puzzle), made = List<Split>(), remainders: List<Int> = [1]
+  var round = Round(puzzle)
   for move in moves {
     if move is some(split) {
       round.select_target()
       round.zoom_in(split)
       if round.is_over() { return }
-      made.push(split)
-      remainders.push(round.remainder())
     } else {
       round.zoom_out()
     }
 
     said = on_progress(round)
     if said.contains("didn't help") {
-      blamed = if said.starts_with("That split") { made.last() } else { round.line.splits.last() }
-      expect blamed?.parts == read_digits(between(said, "segment, and ", " shares"))
+      blamed = read_digits(between(said, "The split into ", " "))
+      expect round.line.splits.last()?.parts == blamed
+      expect blamed.gcd(denominator / round.remainder().gcd(denominator)) == 1
     }
 
-    if said.contains(" ago.") {
-      ago = read_digits(between(said, "just as it was ", " split"))
-      expect remainders[made.size - ago] == round.remainder()
+    if said.contains("here before") {
+      var wider = copy round
+      for _ in 0..read_digits(between(said, "zoom out by ", " ")) { wider.zoom_out() }
+      expect wider.line.splits.size < round.line.splits.size
+      expect wider.remainder() == round.remainder()
     }
   }
 }
