@@ -105,6 +105,10 @@ test "the keys pan and zoom" {
   expect hunt(:simple, 7, 12, "510^").contains("Selected: 0/5 to 1/5")
 }
 
+test "Backspace zooms out on a terminal that sends it as Ctrl-H" {
+  expect hunt(:simple, 7, 12, "2\x08").contains("Selected: 0 to 1")
+}
+
 test "the count on the screen includes splits that were taken back" {
   expect hunt(:simple, 7, 12, "5^2").contains("Splits: 2")
 }
