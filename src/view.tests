@@ -50,26 +50,25 @@ test "each kind of round asks its own question, and names the splits on offer" {
 
 // README.md's table of keys.
 table meaning(key: Char) -> Action? {
-  '<'           => :pan(:left)
-  '>'           => :pan(:right)
-  '2'           => :zoom_in(:two)
-  '3'           => :zoom_in(:three)
-  '5'           => :zoom_in(:five)
-  '0'           => :zoom_in(:ten)
-  '^' or '\x7f' => :zoom_out
-  'x' or 'X'    => :call_unreachable
-  'h' or 'H'    => :take_hint
-  's' or 'S'    => :give_up
-  '\r' or ' '   => :next_round
-  else          => none
+  '<'                     => :pan(:left)
+  '>'                     => :pan(:right)
+  '2'                     => :zoom_in(:two)
+  '3'                     => :zoom_in(:three)
+  '5'                     => :zoom_in(:five)
+  '0'                     => :zoom_in(:ten)
+  '^' or '\x7f' or '\x08' => :zoom_out
+  'x' or 'X'              => :call_unreachable
+  'h' or 'H'              => :take_hint
+  's' or 'S'              => :give_up
+  '\r' or ' '             => :next_round
+  else                    => none
 }
 
 test "each key does what it's listed as doing, and no other key changes the game" {
   // In the first of these rounds each move has an effect of its own, and the second is over.
   game = game_with(played(:spot_any, 1, 7, each("3>", "x")))
-  var keys: List<Char> = ['\r', '\t']
-  for code in 32..128 { keys.push(Char(u8(code))) }
-  for key in keys {
+  for code in 0..128 {
+    key = Char(u8(code))
     var app = App { game, shows_help: false }, expected = copy game
     _ = screen_after(edit app, "{key}")
     if meaning(key) is some(action) { expected.act(action) }
