@@ -52,7 +52,7 @@ For every puzzle in the lessons, which are all that can be dealt:
 
 And otherwise:
 - Every topic in the lessons has puzzles. Dealing would panic on one that had none.
-- Each key makes the move that's listed above, and no other printable key changes the game.
+- Each key makes the move that's listed above, and no other printable key or control code changes the game.
 - A pan or a zoom out reaches the line. Where it then leaves the selection is proved.
 - The labels on the ticks, on generated routes of up to three splits, and by examples beyond that.
 - The questions, the advice, the rest of the drawing and the summary, by examples.

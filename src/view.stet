@@ -48,11 +48,16 @@ fn action_pressed() -> Action? {
 
   if ui.is_pressed(:left) { return :pan(:left) }
   if ui.is_pressed(:right) { return :pan(:right) }
-  if ui.is_pressed(:up) or ui.is_pressed(:backspace) { return :zoom_out }
+  if ui.is_pressed(:up) or is_backspace() { return :zoom_out }
   if is_typed('x') { return :call_unreachable }
   if is_typed('h') { return :take_hint }
   if is_typed('s') { return :give_up }
   if is_going_on() { :next_round } else { none }
+}
+
+// Some terminals send Backspace as Ctrl-H.
+fn is_backspace() -> Bool {
+  ui.is_pressed(:backspace) or ui.is_pressed(:char('h'), mods: :ctrl)
 }
 
 fn is_going_on() -> Bool { ui.is_pressed(:enter) or is_typed(' ') }
