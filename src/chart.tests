@@ -45,6 +45,14 @@ test "long labels keep their last digits" {
   expect rows[0].contains("333…33 333…34") and rows[4].contains("0.3…33 0.3…34")
 }
 
+test "a decimal's label doesn't lose its point" {
+  var line = Line.new(), frame = Frame.new((80, 5))
+  for _ in 0..100 { line.pan(:right) }
+  for _ in 0..3 { line.zoom_in(:ten) }
+  draw(edit frame, line, Options {})
+  expect not frame.text().contains("100…01")  // This would be 100.001.
+}
+
 type Part = Int where 0 <= it <= 9
 
 test "any line can be drawn at any size" (
