@@ -93,3 +93,49 @@ test "every label is the position of its tick" (path: [(Split, Part); 3], prefer
     }
   }
 }
+
+// Whether the label is this number, with nothing but digits left out.
+fn stands_for(label: Str, number: Str) -> Bool {
+  (start, some(end)) = label.cut_text("…") else return label == number
+  left_out = number.strip_prefix(start)?.strip_suffix(end) else return false
+  left_out.parse_digits(10) is not none
+}
+
+test "a label leaves out only digits, however far along the line and in any width" (
+  whole: u8,
+  path: [(Split, Part); 8],
+  only_tens: Bool,
+  columns: u8,
+) {
+  var line = Line.new(), index = Int(whole), scale = 1
+  for _ in 0..whole { line.pan(:right) }
+  for (drawn_split, part) in path {
+    split = if only_tens { Split.ten } else { drawn_split }
+    line.zoom_in(split)
+    for _ in 0..part % split.parts { line.pan(:right) }
+    first = index * split.parts
+    index = first + part % split.parts
+    scale *= split.parts
+
+    var frame = Frame.new((50 + Int(columns), 5))
+    draw(edit frame, line, Options {})
+    text = frame.text()
+    rows = text.lines()
+    ticks = List.filled_by(split.parts + 1, n => first + n)
+    for n, tick in ticks {
+      expect stands_for(rows[0].words().get(n) else "", "{tick}")
+      expect stands_for(rows[2].words().get(n) else "", "{scale}")
+    }
+
+    places = "{scale}".size - 1
+    for name in (rows.get(4) else "").words() {
+      if scale == 10.pow(places) {
+        expect ticks.any(
+          tick => stands_for(name, "{tick / scale}.{(tick % scale).zero_pad(places)}")
+        )
+      } else {
+        expect ticks.any(tick => read_figures(name).equals(tick, scale))
+      }
+    }
+  }
+}
