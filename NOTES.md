@@ -26,4 +26,4 @@
 - While there's trouble, every other round goes back to the topic that has waited longest. Two perfect rounds in a row on a topic settle it.
 - Each perfect round on new material moves on to the next of 15 lessons. After the last, they come at random, without end.
 - The same target doesn't come twice running, unless its topic has no other.
-- A number that's too long for its place has its middle digits replaced by "…".
+- A number that's too long for its place has its middle digits replaced by "…". That's so of a tick's stacked fraction, and of tenths, hundredths and so on while their point still shows. Any other label that doesn't fit is left out, so a wider view's ticks may have none.

@@ -54,6 +54,6 @@ And otherwise:
 - Every topic in the lessons has puzzles. Dealing would panic on one that had none.
 - Each key makes the move that's listed above, and no other printable key or control code changes the game.
 - A pan or a zoom out reaches the line. Where it then leaves the selection is proved.
-- The labels on the ticks, on generated routes of up to three splits, and by examples beyond that.
+- The labels on the ticks, on generated routes of up to eight splits, and by examples beyond that.
 - The questions, the advice, the rest of the drawing and the summary, by examples.
 - The built program plays a round on a real terminal, and zooms 3,000 splits deep.

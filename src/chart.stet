@@ -113,7 +113,11 @@ fn draw_current_view(edit frame: Frame, top: Int, ruler: Ruler, options: Options
 
 // Returns a name for the tick that fits on one row, if it has one.
 fn short_name(tick: Tick, width: Int, options: Options) -> Text? {
-  if tick.in_decimal_places() is some(digits) { return shorten(digits, width) }
+  if tick.in_decimal_places() is some(digits) {
+    shortened = shorten(digits, width)
+    return if shortened.contains(".") { shortened } else { none }
+  }
+
   name = try tick.simplified(options.prefers_decimal)
   if name.size <= width { name } else { none }
 }
