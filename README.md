@@ -36,6 +36,7 @@ It's laid out for a UTF-8 terminal of at least 80 columns by 24 rows.
 These hold for any moves, in any order and at any depth. The proofs start at the move that a key stands for, and end at the state of the game and the verdict's headline. They don't cover reading the keys or drawing the screen, and they're about calls that return: they don't rule out a panic.
 
 - **Finds.** Unless you give up, the target is found just when a tick in view is exactly on it. Only a split can find it, and every split that's made counts, even if it's taken back.
+- **Splits on offer.** A round that asks whether a fraction ends as a decimal takes only splits into 10. Any other round takes all four.
 - **Equal numbers.** Equivalent fractions fall on the same tick, or between the same two ticks. How a target is written on the screen is only tested.
 - **Fair targets.** No target is a whole number, and none is out of reach unless the round asks about that. Each is checked as it's made, by the proved route finder, and no other target is refused.
 - **Calls.** In any round, saying that the target can't be reached wins just when no route reaches it. Otherwise the hunt goes on, and the game has the reply that it can be reached. Showing that reply is only tested.

@@ -71,6 +71,13 @@ pub fn Game.act(edit self, action: Action) {
     }
   }
 
+  // Only a round on whether a decimal ends refuses a split, and it takes just tens. This is spelled
+  // out because the other claims trust `Offer.has`.
+  claim if not before.is_over() and action is :zoom_in(split) {
+    (@round.splits_made > before.splits_made)
+      == (puzzle.kind is not :spot_decimal or split.parts == 10)
+  }
+
   // In any kind of round, a right call wins, and a wrong one is answered.
   claim if not before.is_over() {
     (@round.outcome == :spotted) == (action is :call_unreachable and not is_reachable)

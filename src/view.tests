@@ -123,7 +123,7 @@ test "the row of keys lists the splits on offer" {
 }
 
 test "a split that isn't on offer is explained" {
-  expect hunt(:spot_decimal, 1, 3, "3").contains("only splits into 10")
+  expect hunt(:spot_decimal, 1, 3, each("2", "3", "5")).contains("only splits into 10")
 }
 
 test "Enter goes on once the round is over" {
