@@ -41,7 +41,7 @@ These hold for any moves, in any order and at any depth. The proofs start at the
 - **Fair targets.** No target is a whole number, and none is out of reach unless the round asks about that. Each is checked as it's made, by the proved route finder, and no other target is refused.
 - **Calls.** In any round, saying that the target can't be reached wins just when no route reaches it. Otherwise the hunt goes on, and the game has the reply that it can be reached. Showing that reply is only tested.
 - **The shortest route** uses only the splits on offer, it makes steps that fit the target exactly, and no such route is shorter. No find takes fewer splits. That you can follow it by panning is only tested.
-- **Perfect rounds.** A round is perfect just when it's won with no hint, no wrong call in a round that asks and, for a find, no spare split. The headline says "Perfect!" just for such a find, "Found it" just for a find, and "Right!" just for a right call.
+- **Perfect rounds.** A round is perfect just when it's won with no hint, no wrong call in a round that asks and, for a find, no spare split. The headline says "Perfect!" just for such a find, "Found it" just for a find, "by a shortest route" just for one with no spare split, and "Right!" just for a right call. The rest of the verdict, such as the number of spare splits, is only tested.
 - **Trouble.** A round that isn't perfect puts its topic on the practice list, and the topic leaves it just when two rounds in a row on it are perfect. While the list isn't empty, every other round is on the topic that has waited longest, so with n topics on the list, each comes up within 2n rounds.
 - **Lessons.** Until the last is passed, new material comes from the current lesson, and just a perfect round on new material moves on to the next.
 

@@ -24,6 +24,12 @@ pub fn Verdict.of(round: Round) -> Verdict? {
       and verdict.headline.ends_with("Perfect!") == (round.outcome == :found and round.is_clean())
   }
 
+  // A find is said to be by a shortest route just when it had no split to spare, help or no help.
+  claim if result is some(verdict) {
+    verdict.headline.starts_with("Found it by a shortest route")
+      == (round.outcome == :found and round.puzzle.shortest?.size == round.splits_made)
+  }
+
   outcome = try round.outcome
   puzzle = round.puzzle
   best = puzzle.shortest else {

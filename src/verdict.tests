@@ -53,6 +53,12 @@ test "one spare split isn't called perfect" {
   expect told(:simple, 1, 2, "3>2")[0] == "Found it, in 1 split more than it needs."
 }
 
+test "spare splits are counted in full, with help or without" {
+  spare = each(1..=4)
+  headline = told(:simple, 1, 2, each("", "h") + "3^".repeat(spare) + "2")[0]
+  expect read_digits(between(headline, "Found it, in ", " split")) == spare
+}
+
 test "giving up on a target that's out of reach isn't called right" {
   expect told(:spot_any, 1, 7, "s")[0] == "No tick can ever land on 1/7 with these splits."
 }
