@@ -43,7 +43,7 @@ These hold for any moves, in any order and at any depth. The proofs start at the
 - **The shortest route** uses only the splits on offer, it makes steps that fit the target exactly, and no such route is shorter. No find takes fewer splits. That you can follow it by panning is only tested.
 - **Perfect rounds.** A round is perfect just when it's won with no hint, no wrong call in a round that asks and, for a find, no spare split. The headline says "Perfect!" just for such a find, "Found it" just for a find, "by a shortest route" just for one with no spare split, and "Right!" just for a right call. The rest of the verdict, such as the number of spare splits, is only tested.
 - **Trouble.** A round that isn't perfect puts its topic on the practice list, and the topic leaves it just when two rounds in a row on it are perfect. While the list isn't empty, every other round is on the topic that has waited longest, so with n topics on the list, each comes up within 2n rounds.
-- **Lessons.** Until the last is passed, new material comes from the current lesson, and just a perfect round on new material moves on to the next.
+- **Lessons.** A sitting starts on the first lesson, with nothing on the practice list. Until the last is passed, new material comes from the current lesson, and just a perfect round on new material moves on to the next.
 
 ## What's only tested
 For every puzzle in the lessons, which are all that can be dealt:

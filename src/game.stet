@@ -32,6 +32,12 @@ pub type Game {
     or @coach.place_in_line(@round.puzzle.topic()) == 0
 
 pub fn Game.new(seed: Int) -> Game {
+  // A sitting starts with a clean record, and a fresh round from the first lesson.
+  claim result.rounds_played == 0 and result.clean_rounds == 0
+  claim result.coach.lessons_passed == 0 and result.coach.troubles.is_empty()
+  claim not result.coach.is_reviewing and result.coach.is_in_lesson(result.round.puzzle.topic())
+  claim result.round == Round(result.round.puzzle)
+
   var coach = Coach(seed)
   round = Round(coach.deal())
   Game { coach, round }
