@@ -4,6 +4,10 @@
 - **Should trouble be remembered between sittings?** The spec doesn't ask for saving, and a classroom's computers are likely to be shared, so nothing is saved. Each run starts afresh.
 - **What does a route's length count?** Here it counts splits. Panning and zooming out are free.
 - **Are negative numbers wanted?** Here the line starts at 0, and runs to the right without end.
+- **Should quitting ask first?** Here q quits at once, though it's next to the 2 key and nothing is saved. The round in progress isn't counted, and Ctrl-C prints no summary.
+- **May the same number come twice running in another form?** Here it may, so 21/28 can be followed by 6/8. Equal forms are part of what's practiced, but the last verdict has just shown where the number is.
+- **Is a call enough to show that I can spot a target that's out of reach?** Here x wins with no split made. It's always right in lessons 5 and 9, and a topic that comes back always has the same answer, so guessing can pass them.
+- **What should a terminal smaller than 80 by 24 show?** Here the game shows what fits, with no warning. At 80 by 16 the line itself is gone.
 
 ## Rules that must always hold
 1. A find counts when a tick is exactly on my target, and never when it's only close, however far I zoom in.
@@ -25,5 +29,5 @@
 - Any finished round that isn't perfect is trouble. Trouble is kept for a topic, which is a kind of round and a denominator in lowest terms, so 6/8 counts as fourths.
 - While there's trouble, every other round goes back to the topic that has waited longest. Two perfect rounds in a row on a topic settle it.
 - Each perfect round on new material moves on to the next of 15 lessons. After the last, they come at random, without end.
-- The same target doesn't come twice running, unless its topic has no other.
+- The same target, written with the same numerator and denominator, doesn't come twice running, unless its topic has no other.
 - A number that's too long for its place has its middle digits replaced by "…". That's so of a tick's stacked fraction, and of tenths, hundredths and so on while their point still shows. Any other label that doesn't fit is left out, so a wider view's ticks may have none.

@@ -33,12 +33,12 @@ It's laid out for a UTF-8 terminal of at least 80 columns by 24 rows.
 | q | Quit, and print the denominators to practice |
 
 ## What's proved
-These hold for any moves, in any order and at any depth. The proofs start at the move that a key stands for, and end at the state of the game and the verdict's headline. They don't cover reading the keys or drawing the screen, and they're about calls that return: they don't rule out a panic.
+These hold for any moves, in any order and at any depth. The proofs start at the move that a key stands for, and end at the state of the game and the words of the verdict that are quoted below. They don't cover reading the keys or drawing the screen, and they're about calls that return: they don't rule out a panic.
 
 - **Finds.** Unless you give up, the target is found just when a tick in view is exactly on it. Only a split can find it, and every split that's made counts, even if it's taken back.
 - **Splits on offer.** A round that asks whether a fraction ends as a decimal takes only splits into 10. Any other round takes all four.
 - **Equal numbers.** Equivalent fractions fall on the same tick, or between the same two ticks. How a target is written on the screen is only tested.
-- **Fair targets.** No target is a whole number, and none is out of reach unless the round asks about that. Each is checked as it's made, by the proved route finder, and no other target is refused.
+- **Fair targets.** No target is a whole number, and none is out of reach unless the round asks about that. Each is checked as it's made, by the proved route finder.
 - **Calls.** In any round, saying that the target can't be reached wins just when no route reaches it. Otherwise the hunt goes on, and the game has the reply that it can be reached. Showing that reply is only tested.
 - **The shortest route** uses only the splits on offer, it makes steps that fit the target exactly, and no such route is shorter. No find takes fewer splits. That you can follow it by panning is only tested.
 - **Perfect rounds.** A round is perfect just when it's won with no hint, no wrong call in a round that asks and, for a find, no spare split. The headline says "Perfect!" just for such a find, "Found it" just for a find, "by a shortest route" just for one with no spare split, and "Right!" just for a right call. The rest of the verdict, such as the number of spare splits, is only tested.
@@ -56,5 +56,6 @@ And otherwise:
 - Each key makes the move that's listed above, and no other printable key or control code changes the game.
 - A pan or a zoom out reaches the line. Where it then leaves the selection is proved.
 - The labels on the ticks, on generated routes of up to eight splits, and by examples beyond that.
-- The questions, the advice, the rest of the drawing and the summary, by examples.
+- What the advice says about earlier splits and about decimal places, on generated moves.
+- The questions, the rest of the advice, the rest of the drawing and the summary, by examples.
 - The built program plays a round on a real terminal, and zooms 3,000 splits deep.
