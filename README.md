@@ -13,6 +13,8 @@ A terminal game for practicing fractions and decimals. Each round gives you a nu
 
 Each find is compared with the shortest route. Splits that go round in a circle show why some decimals repeat, and some rounds ask whether the target can be reached at all. Denominators that cause trouble come back for more practice. The game uses no files and no network.
 
+**For teachers:** a lucky x counts as perfect. Saying that a target can't be reached needs no split first, since seeing it from the denominator is the skill. In lessons 5 and 9, which introduce the idea, x is always right. Lessons 7, 12 and 14 mix both answers.
+
 ## Running it
     stet build
     tmp/main
