@@ -10,11 +10,11 @@ with Env = FakeEnv.new(),
   Stdout, Console = FakeStdout.new(),
   Terminal = FakeTerminal.new()
 
-test "q puts the terminal back, and prints a summary" {
-  // If the q were lost, the program would rightly keep running.
+test "q and then y put the terminal back, and print a summary" {
+  // If a key were lost, the program would rightly keep running.
   run_as_written()
   Stdin.after(1s, "\rs")
-  Stdin.after(2s, "q")
+  Stdin.after(2s, "qy")
   expect main() == 0 and Terminal.mode is :normal
   expect Stdout.out.contains("Here it is.")
   expect Stdout.out.contains("Rounds played: 1. Perfect rounds: 0. Denominators to practice: ")
@@ -43,7 +43,7 @@ test "a seed chooses the targets" {
   seed = each(1..=8)
   Env.arguments = ["--seed", "{seed}"]
   Stdin.after(1s, "\rs")
-  Stdin.after(2s, "q")
+  Stdin.after(2s, "qy")
   denominator = Game(seed).round.puzzle.target.denominator
   expect main() == 0 and Stdout.out.contains("Denominators to practice: {denominator}.")
 }

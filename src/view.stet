@@ -18,19 +18,33 @@ const status_digits = 12
 
 const faint = Style { dim: true }
 
-pub data App { game: Game, shows_help: Bool = true }
+// Reversed, so that it stands out without color too.
+const urgent = Style { color: :yellow, bold: true, reverse: true }
+
+pub data App { game: Game, shows_help: Bool = true, asks_to_quit: Bool = false }
 
 pub fn show(edit app: App) {
+  ui.with_size((columns, _) => draw_screen(app, columns))
+  if app.asks_to_quit { return take_answer(edit app.asks_to_quit) }
+
   if app.shows_help {
-    help.draw()
     if is_going_on() or is_typed('?') or ui.is_pressed(:escape) { app.shows_help = false }
   } else {
-    ui.with_size((columns, _) => draw(app.game, columns))
     if action_pressed() is some(action) { app.game.act(action) }
     if is_typed('?') { app.shows_help = true }
   }
 
-  if is_typed('q') { ui.quit() }
+  if is_typed('q') { app.asks_to_quit = true }
+}
+
+fn take_answer(edit asks_to_quit: Bool) {
+  if is_typed('y') { ui.quit() }
+  ui.on_event(event => {
+    // Ctrl-C is passed on, so that it still interrupts the program.
+    if event is :key(:char('c'), :ctrl) { return false }
+    asks_to_quit = false
+    true
+  })
 }
 
 // Ten is on the 0 key, so typing "10" works too.
@@ -65,6 +79,15 @@ fn is_going_on() -> Bool { ui.is_pressed(:enter) or is_typed(' ') }
 // Caps Lock makes no difference.
 fn is_typed(key: Char) -> Bool {
   ui.is_pressed(:char(key)) or ui.is_pressed(:char(key.upper_ascii()))
+}
+
+fn draw_screen(app: App, columns: Size) {
+  if app.shows_help { help.draw() } else { draw(app.game, columns) }
+  if app.asks_to_quit {
+    ui.overlay(:bottom_left, width: :fill, () => {
+      ui.text("Quit? Press y to quit, or any other key to keep playing.", style: urgent)
+    })
+  }
 }
 
 fn draw(game: Game, columns: Size) {

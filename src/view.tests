@@ -8,8 +8,11 @@ import ./round { played }
 fn screen_after(edit app: App, keys: Str, size: (Int, Int) = (80, 24)) -> Text {
   var session = ui.Session.new(size)
   session.send_keys(keys.replace("<", "\x1b[D").replace(">", "\x1b[C").replace("^", "\x1b[A"))
-  frame = session.render((edit provider) => with ui.View = edit provider { show(edit app) })
-  frame.text()
+  render(edit session, edit app).text()
+}
+
+fn render(edit session: ui.Session, edit app: App) -> tui.Frame {
+  session.render((edit provider) => with ui.View = edit provider { show(edit app) })
 }
 
 fn hunt(kind: Kind, numerator: Int, denominator: Int, keys: Str) -> Text {
@@ -266,5 +269,77 @@ test "a player who goes by the screen alone wins every puzzle by the route that 
     expect screen.contains("Perfect!")
     expect marked_tick(screen).equals(target.top, target.bottom)
     expect marked_tick(answer) == marked_tick(screen)
+  }
+}
+
+const quit_question = "Quit? Press y to quit, or any other key to keep playing."
+
+// Each kind of screen, and the keys that lead to it when the first target is 3/5.
+table Page   | keys: Str {
+  opening    | ""
+  hunt       | "\r2>"
+  hint       | "\rh"
+  verdict    | "\r5"
+  help_again | "\rs?"
+}
+
+fn app_on(page: Page) -> App {
+  var app = App { game: Game(3) }
+  _ = screen_after(edit app, page.keys)
+  app
+}
+
+// What a terminal sends for each ASCII code, and then for the arrows, Delete, F1, Shift-Tab, Alt-Y,
+// an accented letter and a pasted y.
+fn all_keys() -> List<Text> {
+  others = "\x1b[A \x1b[B \x1b[C \x1b[D \x1b[3~ \x1bOP \x1b[Z \x1by é \x1b[200~y\x1b[201~"
+  List.filled_by(128, code => "{Char(u8(code))}") + others.split(' ').map(key => "{key}")
+}
+
+test "on every screen, just q asks, and just Ctrl-C ends the sitting by itself" {
+  start = app_on(each(Page.all))
+  for key in all_keys() {
+    var app = copy start, session = ui.Session.new((80, 24))
+    session.send_keys(key)
+    expect render(edit session, edit app).text().contains(quit_question) == (key is "q" | "Q")
+    expect session.has_quit() == (key == "\x03")
+  }
+}
+
+fn targets_to_come(take game: Game) -> List<Text> {
+  List.filled_by(4, _ => {
+    game.act(:give_up)
+    game.act(:next_round)
+    game.round.puzzle.in_figures()
+  })
+}
+
+fn is_same_game(a: Game, b: Game) -> Bool {
+  a.round == b.round and a.summary() == b.summary() and targets_to_come(a) == targets_to_come(b)
+}
+
+test "at the question, y and Ctrl-C end the sitting, and any other key only takes it away" {
+  var start = app_on(each(Page.all))
+  before = screen_after(edit start, "")
+  for key in all_keys() {
+    var app = copy start, session = ui.Session.new((80, 24))
+    session.send_keys("q{key}")
+    screen = render(edit session, edit app).text()
+    expect session.has_quit() == (key is "y" | "Y" | "\x03")
+    expect is_same_game(app.game, start.game)
+    if not session.has_quit() { expect screen == before }
+  }
+}
+
+test "the question can be read in full down to 40 by 10" {
+  var app = App { ..app_on(each(Page.all)), asks_to_quit: true }
+  for columns in 40..=81 {
+    for rows in [10, 11, 16, 23, 24, 60] {
+      expect screen_after(edit app, "", (columns, rows))
+        .words()
+        .list()
+        .join(" ")
+        .contains(quit_question)
+    }
   }
 }
