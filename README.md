@@ -33,6 +33,7 @@ It's laid out for a UTF-8 terminal of at least 80 columns by 24 rows.
 | Enter or Space | Go on to the next round |
 | ? | See the instructions |
 | q, then y | Quit, and print the denominators to practice. Any other key after q keeps playing |
+| Ctrl-C | Stop at once, and print the same summary |
 
 ## What's proved
 These hold for any moves, in any order and at any depth. The proofs start at the move that a key stands for, and end at the state of the game and the words of the verdict that are quoted below. They don't cover reading the keys or drawing the screen, and they're about calls that return: they don't rule out a panic.

@@ -19,7 +19,8 @@ Options is cli.Cli
 // How long the program has to finish after a signal such as SIGTERM.
 const time_to_stop = 5s
 
-// Takes over the terminal, runs the view until it ends, and then puts the terminal back.
+// Takes over the terminal, runs the view until it ends, and then puts the terminal back and prints
+// the summary.
 fn run_on_screen(edit app: App) -> ui.Ending {
   (ending, received) = terminal.full_screen(time_to_stop, screen => with ScreenIo = screen.io() {
     // Without the mouse, the terminal's own text selection keeps working.
@@ -30,8 +31,12 @@ fn run_on_screen(edit app: App) -> ui.Ending {
     )
   })
 
-  // If a signal stopped the program, it exits by that signal once main has returned.
-  if received is some(signal) { Signals.exit_with_signal(signal) }
+  match received {
+    // It exits by that signal once main has returned. There may be no terminal left to print on.
+    some(signal) => Signals.exit_with_signal(signal)
+    none => Console.print(app.game.summary())
+  }
+
   ending
 }
 
@@ -43,10 +48,7 @@ fn main() -> u8 {
   }
 
   match ending {
-    :quit => {
-      Console.print(app.game.summary())
-      0
-    }
+    :quit => 0
     :interrupted => 130  // as a shell reports Ctrl-C
   }
 }

@@ -23,7 +23,7 @@ test "q and then y put the terminal back, and print a summary" {
 test "Ctrl-C isn't a success" {
   run_as_written()
   Stdin.after(1s, "\x03")
-  expect main() == 130
+  expect main() == 130 and Terminal.mode is :normal
 }
 
 test "the terminal is put back after SIGTERM" {
@@ -31,6 +31,7 @@ test "the terminal is put back after SIGTERM" {
   Signals.after(1s, :term)
   _ = main()
   expect Terminal.mode is :normal and Signals.exit_signal == :term
+  expect not Stdout.out.contains("Rounds played")
 }
 
 test "it says so if there's no terminal" {

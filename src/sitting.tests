@@ -85,3 +85,13 @@ test "Ctrl-D, Ctrl-L, Ctrl-Z and Ctrl-\\ only take the question away" with scena
     expect sitting.press("5").contains("Perfect!")
   })
 }
+
+test "Ctrl-C leaves the summary on the terminal, without a round in progress" with scenarios {
+  keys = each("", "q", "?", "\r2")
+  scenarios.run(main.main, autostart: false, () => {
+    var sitting = Sitting()
+    expect sitting.press("\rs{keys}\x03").trim()
+      == "Rounds played: 1. Perfect rounds: 0. Denominators to practice: 5."
+    expect sitting.process.exit_code() == 130
+  })
+}
