@@ -20,7 +20,7 @@ Each find is compared with the shortest route. Splits that go round in a circle 
     tmp/main
     tmp/main --seed 3    # a class that uses one seed starts on the same targets
 
-It's laid out for a UTF-8 terminal of at least 80 columns by 24 rows.
+It's laid out for a UTF-8 terminal of at least 80 columns by 24 rows. In a smaller window, the top row asks you to enlarge it.
 
 | Key | What it does |
 |-|-|

@@ -8,13 +8,17 @@ import ./main
 type Sitting { process: HostProcess, pane: tui.Pane, bytes_shown: Size = 0 }
 
 // With this seed, the first target is 3/5.
-fn Sitting.new(arguments: Str = "--seed 3") -> Sitting {
+fn Sitting.new(
+  arguments: Str = "--seed 3",
+  columns: tui.Dimension = 80,
+  rows: tui.Dimension = 24,
+) -> Sitting {
   var sitting = Sitting {
     process: start_command(arguments, has_terminal: true),
-    pane: tui.Pane.new(80, 24, 0),
+    pane: tui.Pane.new(columns, rows, 0),
   }
 
-  _ = sitting.screen()
+  _ = sitting.resize(columns, rows)
   sitting
 }
 
@@ -32,6 +36,13 @@ fn Sitting.press(edit self, keys: Str) -> Text {
   @screen()
 }
 
+fn Sitting.resize(edit self, columns: tui.Dimension, rows: tui.Dimension) -> Text {
+  @pane.resize(columns, rows)
+  @process.resize(columns, rows)
+  @screen()
+}
+
+const warning = "Enlarge the window to 80 by 24."
 const question = "Quit? Press y to quit, or any other key to keep playing."
 
 test "q asks first, and y then quits with the summary" with scenarios {
@@ -93,5 +104,32 @@ test "Ctrl-C leaves the summary on the terminal, without a round in progress" wi
     expect sitting.press("\rs{keys}\x03").trim()
       == "Rounds played: 1. Perfect rounds: 0. Denominators to practice: 5."
     expect sitting.process.exit_code() == 130
+  })
+}
+
+fn top_row(screen: Str) -> Text { screen.lines()[0].trim() }
+
+test "the warning comes and goes as the window is resized, and the keys still work" with scenarios {
+  scenarios.run(main.main, autostart: false, () => {
+    var sitting = Sitting(rows: 16)
+    expect top_row(sitting.screen()) == warning
+    found = sitting.press("\r5")
+    expect found.contains("Perfect!") and top_row(found) == warning
+    for (columns, rows) in [(79, 24), (80, 23)] {
+      enlarged = sitting.resize(80, 24)
+      expect top_row(enlarged).contains("Perfect rounds: 1") and not enlarged.contains(warning)
+      expect top_row(sitting.resize(columns, rows)) == warning
+    }
+  })
+}
+
+test "the question shows whole with the warning at 40 by 10, and outlasts a resize" with scenarios {
+  scenarios.run(main.main, autostart: false, () => {
+    var sitting = Sitting(columns: 40, rows: 10)
+    screen = sitting.press("\rq")
+    expect top_row(screen) == warning and screen.words().list().join(" ").contains(question)
+    expect sitting.resize(80, 24).contains(question)
+    _ = sitting.press("y")
+    expect sitting.process.exit_code() == 0
   })
 }

@@ -10,6 +10,10 @@ import ./split { Split }
 import ./tick { Tick }
 import ./verdict { Verdict }
 
+// The smallest window that the screens are laid out for.
+const min_columns = 80
+const min_rows = 24
+
 // The message keeps its rows when it's short, so that the line doesn't jump.
 const message_rows = 5
 
@@ -24,7 +28,7 @@ const urgent = Style { color: :yellow, bold: true, reverse: true }
 pub data App { game: Game, shows_help: Bool = true, asks_to_quit: Bool = false }
 
 pub fn show(edit app: App) {
-  ui.with_size((columns, _) => draw_screen(app, columns))
+  ui.with_size((columns, rows) => draw_screen(app, columns, rows))
   if app.asks_to_quit { return take_answer(edit app.asks_to_quit) }
 
   if app.shows_help {
@@ -81,11 +85,17 @@ fn is_typed(key: Char) -> Bool {
   ui.is_pressed(:char(key)) or ui.is_pressed(:char(key.upper_ascii()))
 }
 
-fn draw_screen(app: App, columns: Size) {
+fn draw_screen(app: App, columns: Size, rows: Size) {
   if app.shows_help { help.draw() } else { draw(app.game, columns) }
   if app.asks_to_quit {
     ui.overlay(:bottom_left, width: :fill, () => {
       ui.text("Quit? Press y to quit, or any other key to keep playing.", style: urgent)
+    })
+  }
+
+  if columns < min_columns or rows < min_rows {
+    ui.overlay(:top_left, width: :fill, () => {
+      ui.label("Enlarge the window to {min_columns} by {min_rows}.", style: urgent)
     })
   }
 }
@@ -110,7 +120,7 @@ fn draw(game: Game, columns: Size) {
     draw_status(round)
     ui.separator()
     ui.column(
-      height: if columns >= 80 { :fixed(message_rows) } else { :fit },
+      height: if columns >= min_columns { :fixed(message_rows) } else { :fit },
       () => draw_message(game),
     )
     ui.text(key_line(round), style: faint)

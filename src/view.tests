@@ -343,3 +343,57 @@ test "the question can be read in full down to 40 by 10" {
     }
   }
 }
+
+const warning = "Enlarge the window to 80 by 24."
+
+test "the warning takes the top row just in a small window, and is cut only if it has to be" {
+  var app = App { ..app_on(each(Page.all)), asks_to_quit: each(false, true) }
+  for rows in [1, 2, 10, 16, 23, 24, 25, 60] {
+    expect screen_after(edit app, "", (30, rows)).lines()[0] == "Enlarge the window to 80 by 2…"
+    for columns in [31, 40, 79, 80, 81, 200] {
+      screen = screen_after(edit app, "", (columns, rows))
+      if columns < 80 or rows < 24 {
+        expect screen.lines()[0].trim_end() == warning
+      } else {
+        expect not screen.contains("Enlarge")
+      }
+    }
+  }
+}
+
+test "the warning doesn't move the rows below it" {
+  var app = app_on(each(Page.all))
+  expect screen_after(edit app, "", (80, 23)).lines()[1..4]
+    == screen_after(edit app, "").lines()[1..4]
+}
+
+test "the warning and the question stand out, even without color" {
+  var app = App { ..app_on(each(Page.all)), asks_to_quit: true }, session = ui.Session.new((80, 16))
+  rows = render(edit session, edit app).runs()
+  style = rows[each(0, 15)][0].style
+  expect style.reverse and style.bold and not style.dim
+}
+
+test "a sitting is the same with resizes and backing out of quitting between its keys" (
+  seed: Int,
+  steps: List<(Keystroke, Keystroke, u8, u8)>,
+) {
+  var calm = App { game: Game(seed) }, app = copy calm, session = ui.Session.new((80, 24))
+  keys = [
+    "\r", "\r", " ", "2", "3", "5", "0", "h", "x", "s", "s", "?", "\x7f", "\x1b[C", "\x1b[C",
+    "\x1b[D",
+  ]
+  for (press, answer, columns, rows) in steps.first_items(20) {
+    session.send_keys("q")
+    _ = render(edit session, edit app)
+    session.resize((columns, rows / 4))
+    _ = render(edit session, edit app)
+    session.send_keys("{keys[answer]}{keys[press]}")
+    _ = render(edit session, edit app)
+    _ = screen_after(edit calm, keys[press])
+  }
+
+  session.resize((80, 24))
+  expect render(edit session, edit app).text() == screen_after(edit calm, "")
+  expect is_same_game(app.game, calm.game) and not session.has_quit()
+}
