@@ -3,6 +3,7 @@ import tasks
 import extra/tui
 import server/scenarios { HostProcess, start_command }
 import ./main
+import ./reading { between }
 
 // The program on a terminal of its own.
 type Sitting { process: HostProcess, pane: tui.Pane, bytes_shown: Size = 0 }
@@ -131,5 +132,18 @@ test "the question shows whole with the warning at 40 by 10, and outlasts a resi
     expect sitting.resize(80, 24).contains(question)
     _ = sitting.press("y")
     expect sitting.process.exit_code() == 0
+  })
+}
+
+test "sittings with no seed don't all start on the same target" with scenarios {
+  scenarios.run(main.main, autostart: false, () => {
+    var targets = Set<Text>()
+    for _ in 0..30 {
+      var sitting = Sitting(arguments: "")
+      targets.add(between(sitting.press("\r"), "Find ", " ("))
+      _ = sitting.press("qy")
+    }
+
+    expect targets.size > 1
   })
 }
