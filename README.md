@@ -47,6 +47,7 @@ These hold for any moves, in any order and at any depth. The proofs start at the
 - **Perfect rounds.** A round is perfect just when it's won with no hint, no wrong call in a round that asks and, for a find, no spare split. The headline says "Perfect!" just for such a find, "Found it" just for a find, "by a shortest route" just for one with no spare split, and "Right!" just for a right call. The rest of the verdict, such as the number of spare splits, is only tested.
 - **Trouble.** A round that isn't perfect puts its topic on the practice list, and the topic leaves it just when two rounds in a row on it are perfect. While the list isn't empty, every other round is on the topic that has waited longest, so with n topics on the list, each comes up within 2n rounds.
 - **Lessons.** A sitting starts on the first lesson, with nothing on the practice list. Until the last is passed, new material comes from the current lesson, and just a perfect round on new material moves on to the next.
+- **Quitting.** The game doesn't quit unless it's already asking whether to, and while it asks, no key or resize changes the round, the score or the targets to come. Ctrl-C and signals stop it from outside, so they aren't covered. Showing the question, and which keys ask and answer it, are only tested.
 
 ## What's only tested
 For every puzzle in the lessons, which are all that can be dealt:
@@ -57,6 +58,10 @@ For every puzzle in the lessons, which are all that can be dealt:
 And otherwise:
 - Every topic in the lessons has puzzles. Dealing would panic on one that had none.
 - Each key makes the move that's listed above, and no other printable key or control code changes the game.
+- On each kind of screen, for every ASCII key and some others: just q asks about quitting, just Ctrl-C ends a sitting by itself, and any answer but y or Ctrl-C puts the screen back as it was.
+- Resizing leaves the round, the score and the next targets alone, on generated sittings.
+- The warning about a small window, the exit statuses and the summary after Ctrl-C, by examples.
+- Thirty sittings with no seed don't all start on the same target.
 - A pan or a zoom out reaches the line. Where it then leaves the selection is proved.
 - The labels on the ticks, on generated routes of up to eight splits, and by examples beyond that.
 - What the advice says about earlier splits and about decimal places, on generated moves.

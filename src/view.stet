@@ -28,6 +28,12 @@ const urgent = Style { color: :yellow, bold: true, reverse: true }
 pub data App { game: Game, shows_help: Bool = true, asks_to_quit: Bool = false }
 
 pub fn show(edit app: App) {
+  // It quits only from the question, and no answer to the question changes the game.
+  claim if not old app.asks_to_quit { ui.quit never called }
+  claim if old app.asks_to_quit {
+    identical(app.game, old app.game) and app.shows_help == old app.shows_help
+  }
+
   ui.with_size((columns, rows) => draw_screen(app, columns, rows))
   if app.asks_to_quit { return take_answer(edit app.asks_to_quit) }
 
