@@ -1,7 +1,7 @@
 # Notes
 
 ## Open questions
-None.
+- Should a learner be let in when `records` can't be written at all, as on a disk that's already full at their first sign-in? For now they're refused with status 1 and the reason, since nothing could keep a second sitting out. They can still play without `--learner`.
 
 ## Rules that must always hold
 1. A find counts when a tick is exactly on my target, and never when it's only close, however far I zoom in.
@@ -12,6 +12,9 @@ None.
 6. A denominator that gave me trouble comes back until I can do it.
 7. No single key but Ctrl-C ends my sitting.
 8. Backing out of quitting, or resizing the window, never changes my round, my score or the targets to come.
+9. Stopping and coming back never changes my lesson, my practice list or whether practice is next.
+10. Once I've seen a round's verdict with no warning, that round is counted exactly once, however the game stops.
+11. Nobody else's sitting changes my record.
 
 ## Other rules
 - A route's length counts splits only. Panning and zooming out are free.
@@ -28,11 +31,26 @@ None.
 - Any finished round that isn't perfect is trouble. Trouble is kept for a topic, which is a kind of round and a denominator in lowest terms, so 6/8 counts as fourths.
 - While there's trouble, every other round goes back to the topic that has waited longest. Two perfect rounds in a row on a topic settle it.
 - Each perfect round on new material moves on to the next of 15 lessons. After the last, they come at random, without end.
-- The same target, written with the same numerator and denominator, doesn't come twice running, unless its topic has no other. A number may come twice running in another form, so 21/28 can be followed by 6/8.
+- The same target, written with the same numerator and denominator, doesn't come twice running in a sitting, unless its topic has no other. A number may come twice running in another form, so 21/28 can be followed by 6/8.
 - A number that's too long for its place has its middle digits replaced by "…". That's so of a tick's stacked fraction, and of tenths, hundredths and so on while their point still shows. Any other label that doesn't fit is left out, so a wider view's ticks may have none.
-- Nothing is saved between sittings, for now.
 - On every screen, q asks "Quit? Press y to quit, or any other key to keep playing." The question covers the bottom of the screen, stays up through a resize, and can be read in full down to 40 by 10.
 - At the question, y or Y quits with status 0. Any other key but Ctrl-C, even Ctrl-Z, only takes the question away, and so does a paste. Elsewhere y does nothing.
 - Ctrl-C stops at once with status 130, also at the question.
 - Both ways of stopping print the summary after the terminal is put back, and it doesn't count a round in progress. A signal, such as a hangup, prints none.
 - With fewer than 80 columns or fewer than 24 rows, "Enlarge the window to 80 by 24." replaces the top row of every screen, and comes and goes as the window is resized. It stands out, and is cut only if the window is too narrow for it. Below it the game shows what fits, and every key works.
+
+## Learners and their records
+- `--learner NAME` plays with that learner's record. A name is 1 to 12 letters (a to z) or digits, and is shown in lowercase, however it was typed. Any other is refused with status 2. Without `--learner`, play uses no files.
+- The record is `records/NAME.record`, in the folder where the game is started. The game touches nothing outside `records`.
+- The instructions say "New learner: ana." or "Welcome back, ana." for the whole sitting. In play, "ana, lesson 2 of 15" or "ana, lessons done" replaces the title, and moves on with the verdict that passes a lesson.
+- A sitting goes on as if Enter had been pressed after the last finished round, with targets drawn afresh. The round number, "Perfect rounds" and the summary's counts are for this sitting alone, and the denominators to practice are from the whole list.
+- The learner's line follows the summary: "ana, lesson 2 of 15. Rounds in all: 3. Perfect: 2. To practice: 4, 12." It has no last sentence if the list is empty, and it includes rounds that couldn't be saved.
+- A round is saved before its verdict shows. An unfinished round isn't saved, and a new learner has no record until a round is finished.
+- After a failed save, play goes on, and every screen says "Progress isn't being saved." It's tried again after each round and on stopping, even by Ctrl-C or a signal, and success clears the warning. If the last try fails, that's said on standard error, and status 0 becomes 1. Other statuses stay.
+- A bad record is one that's unreadable, cut short or impossible, or isn't a plain file. Impossible means that it has no rounds, counts that contradict each other or the practice list, or a topic that's listed twice or isn't from the lessons so far.
+- A bad record is never overwritten, and signing in is refused with status 1, naming the file. If it goes bad during a sitting, saving fails until it's removed.
+- A second sitting for one learner is refused with status 1 and "ana is already playing". That goes by a lock on the empty, hidden file `records/.NAME.lock`, which stays afterward and keeps nobody out once its game has ended or been killed.
+- Refusals go to standard error, before the screen opens.
+- `--report` prints each learner's line, sorted by name with digits first, and then "Class needs: 5 (2 learners), 4 (1 learner)." or "Class needs: nothing." A learner counts once for each denominator. Most learners come first, and then the smaller denominator. With no records it prints only "No learners yet."
+- In the report, a bad record gives "bo: the record can't be read.", counts for nothing and makes the status 1. Files that aren't named as records, such as `Ana.record`, are ignored. If `records` itself can't be read, that's said on standard error, with status 1.
+- The report needs no terminal, changes nothing and works while learners play. With `--learner` or `--seed` it's refused with status 2.
