@@ -2,6 +2,7 @@
 // every other round goes back to one.
 import random
 import ./fraction { Fraction }
+import ./progress { Progress }
 import ./puzzle { Kind, Puzzle, Topic }
 
 data Lesson { kind: Kind, denominators: List<Int> }
@@ -42,7 +43,15 @@ pub type Coach {
     every j in 0..i { @troubles[i].topic != @troubles[j].topic }
   }
 
-pub fn Coach.new(seed: Int) -> Coach { Coach { rng: random.new(seed) } }
+// Returns the coach as it was when the last round finished, but with targets drawn afresh.
+pub fn Coach.resume(seed: Int, progress: Progress) -> Coach {
+  Coach {
+    rng: random.new(seed),
+    lessons_passed: progress.lessons_passed,
+    troubles: progress.troubles,
+    is_reviewing: progress.was_reviewing,
+  }
+}
 
 pub spec fn Coach.is_troubled_by(self, topic: Topic) -> Bool {
   any trouble in @troubles { trouble.topic == topic }

@@ -8,6 +8,8 @@ fn all_topics() -> List<Topic> {
   }))
 }
 
+fn Coach.new(seed: Int) -> Coach { Coach.resume(seed, Progress()) }
+
 fn Coach.play(edit self, is_clean: Bool) -> Topic {
   topic = @deal().topic()
   @record(topic, is_clean)

@@ -3,6 +3,7 @@ part proofs/game
 
 import ./coach { Coach }
 import ./line { Direction }
+import ./progress { Progress }
 import ./puzzle { Topic }
 import ./round { Round, has_tick_on }
 import ./route { can_be_reached }
@@ -26,6 +27,7 @@ pub type Game {
   pub readonly notice: Notice? = none,
   pub readonly rounds_played: Size = 0,
   pub readonly clean_rounds: Size = 0,
+  pub readonly progress: Progress,  // Unlike the counts above, this includes earlier sittings.
 }
   claim @round.is_over()
     or not @coach.is_reviewing
@@ -38,9 +40,14 @@ pub fn Game.new(seed: Int) -> Game {
   claim not result.coach.is_reviewing and result.coach.is_in_lesson(result.round.puzzle.topic())
   claim result.round == Round(result.round.puzzle)
 
-  var coach = Coach(seed)
+  Game.resume(seed, Progress())
+}
+
+// Starts a sitting as if the player had just gone on from their last finished round.
+pub fn Game.resume(seed: Int, take progress: Progress) -> Game {
+  var coach = Coach.resume(seed, progress)
   round = Round(coach.deal())
-  Game { coach, round }
+  Game { coach, round, progress }
 }
 
 pub fn Game.round_number(self) -> Int {
@@ -177,6 +184,13 @@ pub fn Game.act(edit self, action: Action) {
     @rounds_played += 1
     if @round.is_clean() { @clean_rounds += 1 }
     @coach.record(@round.puzzle.topic(), @round.is_clean())
+    @progress = Progress {
+      rounds: @progress.rounds + 1,
+      clean_rounds: @progress.clean_rounds + if @round.is_clean() { 1 } else { 0 },
+      lessons_passed: @coach.lessons_passed,
+      troubles: @coach.troubles,
+      was_reviewing: @coach.is_reviewing,
+    }
   }
 }
 

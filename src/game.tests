@@ -91,3 +91,50 @@ test "the summary lists each troubled denominator once, in lowest terms and in o
 
   expect game.summary() == "Rounds played: 4. Perfect rounds: 1. Denominators to practice: 4, 12."
 }
+
+// Finishes the round, perfectly or by giving up.
+fn Game.finish(edit self, is_clean: Bool) {
+  if is_clean { @solve() } else { @act(:give_up) }
+}
+
+// Returns a game that has gone on from each of these rounds.
+pub fn game_after(seed: Int, results: [Bool]) -> Game {
+  var game = Game(seed)
+  for is_clean in results {
+    game.finish(is_clean)
+    game.act(:next_round)
+  }
+
+  game
+}
+
+test "coming back is like pressing Enter, wherever the sitting stopped" (
+  seeds: (Int, Int),
+  results: [Bool; 30],
+) {
+  var game = Game(seeds.0)
+  for at, is_clean in results {
+    game.finish(is_clean)
+    at_verdict = copy game.progress
+    expect at_verdict.rounds == at + 1
+    expect at_verdict.clean_rounds == results[..at + 1].count(was_clean => was_clean)
+
+    game.act(:next_round)
+    var unfinished = copy game
+    unfinished.act(:take_hint)
+    expect unfinished.progress == at_verdict
+
+    back = Game.resume(seeds.1, at_verdict)
+    expect back.progress == at_verdict and back.round_number() == 1 and back.clean_rounds == 0
+    expect back.coach.lessons_passed == game.coach.lessons_passed
+    expect back.coach.troubles == game.coach.troubles
+    expect back.coach.is_reviewing == game.coach.is_reviewing
+  }
+}
+
+test "the summary counts this sitting alone, and lists all of the trouble" {
+  var game = Game.resume(1, game_after(3, [true, false]).progress)
+  game.finish(true)
+  expect game.summary() == "Rounds played: 1. Perfect rounds: 1. Denominators to practice: 4."
+  expect game.progress.rounds == 3 and game.progress.clean_rounds == 2
+}
