@@ -26,8 +26,14 @@ const lessons: List<Lesson> = [
   Lesson { kind: :simple, denominators: [24, 25, 30, 36, 45, 60] },
 ]
 
+// Whether this topic is in the current lesson or an earlier one.
+pub fn is_taught_by(topic: Topic, lessons_passed: Size) -> Bool {
+  lessons.first_items(lessons_passed + 1)
+    .any(lesson => lesson.kind == topic.kind and lesson.denominators.has(topic.denominator))
+}
+
 // How many clean rounds in a row it takes to settle a topic.
-const rounds_to_settle = 2
+pub const rounds_to_settle = 2
 
 pub data Trouble { topic: Topic, rounds_owed: Int }
 

@@ -1,0 +1,58 @@
+import ./game { game_after }
+
+// Case 1 of the ticket that added records. Later versions have to go on reading this.
+const ana = `{"rounds":2,"clean_rounds":1,"lessons_passed":1,"troubles":[{"topic":{"kind":"simple","denominator":4},"rounds_owed":2}],"was_reviewing":false}`
+
+test "a record says what was played" {
+  played = game_after(3, [true, false]).progress
+  expect played.to_record() == ana and Progress.from_record(ana) == played
+}
+
+test "whatever is played reads back" (seed: Int, first: Bool, later: List<Bool>) {
+  played = game_after(seed, [first] + later.first_items(60)).progress
+  expect Progress.from_record(played.to_record()) == played
+}
+
+test "a record reads back long after the last lesson, with much to practice" {
+  played = game_after(1, List.filled(15, true) + List.filled(600, false)).progress
+  expect played.troubles.size > 60 and Progress.from_record(played.to_record()) == played
+}
+
+test "a record that's cut short anywhere is refused" {
+  record = game_after(3, [true, false]).progress.to_record()
+  for size in 0..record.size { expect Progress.from_record(record.bytes[..size]) is none }
+}
+
+test "a record that's damaged or impossible is refused" {
+  fourths = `{"topic":{"kind":"simple","denominator":4},"rounds_owed":2}`
+  halves = fourths.replace("4", "2")
+  counts = `"rounds":2,"clean_rounds":1,"lessons_passed":1`
+  for record in [
+    "\{}",
+    ana + ana,
+    Progress().to_record(),
+    ana.replace(`,"was_reviewing":false`, ""),
+    ana.replace(`"was_reviewing"`, `"stars":3,"was_reviewing"`),
+    ana.replace(`"rounds":2`, `"rounds":-2`),
+    ana.replace(`"rounds":2`, `"rounds":9223372036854775807`),
+    ana.replace(`"clean_rounds":1`, `"clean_rounds":3`),
+    ana.replace(`"clean_rounds":1`, `"clean_rounds":2`),
+    ana.replace(`"lessons_passed":1`, `"lessons_passed":2`),
+    ana.replace(counts, `"rounds":3,"clean_rounds":2,"lessons_passed":1`),
+    ana.replace(`"rounds_owed":2`, `"rounds_owed":0`),
+    ana.replace(`"rounds_owed":2`, `"rounds_owed":3`).replace(`"rounds":2`, `"rounds":9`),
+    ana.replace("simple", "hard"),
+    ana.replace("simple", "decimal"),
+    ana.replace(`"denominator":4`, `"denominator":0`),
+    ana.replace(`"denominator":4`, `"denominator":7`),
+    ana.replace(`"denominator":4`, `"denominator":8`),
+    ana.replace(fourths, ""),
+    ana.replace(fourths, "{fourths},{halves}"),
+    ana.replace(fourths, "{fourths},{fourths}").replace(`"rounds":2`, `"rounds":9`),
+    game_after(3, [false]).progress.to_record().replace(`"rounds_owed":2`, `"rounds_owed":1`),
+    game_after(3, [false]).progress.to_record().replace("false", "true"),
+    game_after(3, [true, true]).progress.to_record().replace("false", "true"),
+  ] {
+    expect Progress.from_record(record) is none
+  }
+}
