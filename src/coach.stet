@@ -26,6 +26,8 @@ const lessons: List<Lesson> = [
   Lesson { kind: :simple, denominators: [24, 25, 30, 36, 45, 60] },
 ]
 
+pub const lesson_count = lessons.size
+
 // Whether this topic is in the current lesson or an earlier one.
 pub fn is_taught_by(topic: Topic, lessons_passed: Size) -> Bool {
   lessons.first_items(lessons_passed + 1)
@@ -138,6 +140,6 @@ pub fn Coach.record(edit self, topic: Topic, was_clean: Bool) {
 }
 
 // Returns the denominators that still need practice, the smallest first.
-pub fn Coach.troubled_denominators(self) -> List<Int> {
-  Set.of(@troubles.map(trouble => trouble.topic.denominator)).keys().sorted()
+pub fn denominators_of(troubles: [Trouble]) -> List<Int> {
+  Set.of(troubles.map(trouble => trouble.topic.denominator)).keys().sorted()
 }

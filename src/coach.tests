@@ -51,7 +51,7 @@ test "trouble comes back until it's been done cleanly twice in a row" (seed: Int
       clean_in_a_row = if slips { 0 } else { clean_in_a_row + 1 }
     }
 
-    expect coach.troubled_denominators()
+    expect denominators_of(coach.troubles)
       == if clean_in_a_row >= 2 { [] } else { [hard.denominator] }
   }
 

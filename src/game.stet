@@ -1,7 +1,7 @@
 // A sitting: one round after another.
 part proofs/game
 
-import ./coach { Coach }
+import ./coach { Coach, denominators_of }
 import ./line { Direction }
 import ./progress { Progress }
 import ./puzzle { Topic }
@@ -197,7 +197,7 @@ pub fn Game.act(edit self, action: Action) {
 // A line for the player to take away, or to show a teacher.
 pub fn Game.summary(self) -> Text {
   played = "Rounds played: {@rounds_played}. Perfect rounds: {@clean_rounds}."
-  troubled = @coach.troubled_denominators().map(denominator => "{denominator}")
+  troubled = denominators_of(@coach.troubles).map(denominator => "{denominator}")
   if troubled.is_empty() {
     played
   } else {

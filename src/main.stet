@@ -4,17 +4,23 @@
 import cli
 import io
 import screen_io { ScreenIo }
+import system
 import terminal
 import extra/term_ui as ui
 import ./game { Game }
+import ./learner { Learner }
+import ./name { Name }
+import ./progress { Progress }
+import ./records
 import ./view { App }
 
 // A game of finding fractions and decimals on a number line.
 data Options {
-  seed: Int?,  // start everyone who uses this number on the same targets
+  seed: Int?,      // start everyone who uses this number on the same targets
+  learner: Name?,  // play with this learner's record
 }
 
-Options is cli.Cli
+Options is cli.Cli { learner as "--learner NAME" }
 
 // How long the program has to finish after a signal such as SIGTERM.
 const time_to_stop = 5s
@@ -34,15 +40,18 @@ fn run_on_screen(edit app: App) -> ui.Ending {
   match received {
     // It exits by that signal once main has returned. There may be no terminal left to print on.
     some(signal) => Signals.exit_with_signal(signal)
-    none => Console.print(app.game.summary())
+    none => print_summary(app)
   }
 
   ending
 }
 
-fn main() -> u8 {
-  options = cli.read<Options>("expedition") catch e { return cli.report(e) }
-  var app = App { game: Game(options.seed else Random.below(Int.max_value())) }
+fn print_summary(app: App) {
+  Console.print(app.game.summary())
+  if app.learner is some(learner) { Console.print(app.game.progress.line(learner.name)) }
+}
+
+fn play(take app: App) -> u8 {
   ending = run_on_screen(edit app) catch e {
     return io.report(1, "expedition: can't use the terminal: {e}")
   }
@@ -51,4 +60,19 @@ fn main() -> u8 {
     :quit => 0
     :interrupted => 130  // as a shell reports Ctrl-C
   }
+}
+
+fn play_as(name: Name, seed: Int) -> u8 {
+  // The lock comes first, so that the record can't change once it's been read.
+  _lock = records.lock(name)
+  saved = records.load(name)
+  learner = Learner { name, is_new: saved is none }
+  play(App { game: Game.resume(seed, saved else Progress()), learner })
+}
+
+fn main() -> u8 {
+  options = cli.read<Options>("expedition") catch e { return cli.report(e) }
+  seed = options.seed else Random.below(Int.max_value())
+  name = options.learner else return play(App { game: Game(seed) })
+  play_as(name, seed) catch e { io.report(1, "expedition: {system.unquoted_line("{e}")}") }
 }

@@ -1,6 +1,7 @@
 // What a learner carries from one sitting to the next.
 import json { Json }
-import ./coach { Trouble, is_taught_by, rounds_to_settle }
+import ./coach { Trouble, denominators_of, is_taught_by, lesson_count, rounds_to_settle }
+import ./name { Name }
 
 // Where things stood when the last round finished. A round in progress has no part in it.
 pub data Progress {
@@ -45,4 +46,19 @@ pub fn Progress.to_record(self) -> Text { json.encode(self) }
 pub fn Progress.from_record(record: [u8]) -> Progress? {
   saved = json.decode_saved<Progress>(record) catch _ { return none }
   if saved.rounds > 0 and saved.is_possible() { saved } else { none }
+}
+
+pub fn Progress.standing(self, name: Name) -> Text {
+  if @lessons_passed < lesson_count {
+    "{name}, lesson {@lessons_passed + 1} of {lesson_count}"
+  } else {
+    "{name}, lessons done"
+  }
+}
+
+// The learner's line, for the summary and the report.
+pub fn Progress.line(self, name: Name) -> Text {
+  played = "{@standing(name)}. Rounds in all: {@rounds}. Perfect: {@clean_rounds}."
+  troubled = denominators_of(@troubles).map(denominator => "{denominator}")
+  if troubled.is_empty() { played } else { "{played} To practice: {troubled.join(", ")}." }
 }

@@ -1,4 +1,6 @@
 import ./game { game_after }
+import ./name { named }
+import ./puzzle { Kind, Topic }
 
 // Case 1 of the ticket that added records. Later versions have to go on reading this.
 const ana = `{"rounds":2,"clean_rounds":1,"lessons_passed":1,"troubles":[{"topic":{"kind":"simple","denominator":4},"rounds_owed":2}],"was_reviewing":false}`
@@ -55,4 +57,29 @@ test "a record that's damaged or impossible is refused" {
   ] {
     expect Progress.from_record(record) is none
   }
+}
+
+test "the learner's line gives the lesson until the last is passed" {
+  for (rounds, line) in [
+    (0, "ana, lesson 1 of 15. Rounds in all: 0. Perfect: 0."),
+    (14, "ana, lesson 15 of 15. Rounds in all: 14. Perfect: 14."),
+    (15, "ana, lessons done. Rounds in all: 15. Perfect: 15."),
+    (17, "ana, lessons done. Rounds in all: 17. Perfect: 17."),
+  ] {
+    expect game_after(1, List.filled(rounds, true)).progress.line(named("Ana")) == line
+  }
+}
+
+pub fn troubled_by(topics: [(Kind, Int)]) -> Progress {
+  troubles = topics.map(((kind, denominator)) => Trouble {
+    topic: Topic { kind, denominator },
+    rounds_owed: 2,
+  })
+
+  Progress { rounds: 40, clean_rounds: 12, lessons_passed: 11, troubles, was_reviewing: false }
+}
+
+test "the learner's line lists each denominator once, in order" {
+  expect troubled_by([(:simple, 12), (:decimal, 4), (:simple, 4)]).line(named("bo"))
+    == "bo, lesson 12 of 15. Rounds in all: 40. Perfect: 12. To practice: 4, 12."
 }

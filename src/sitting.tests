@@ -1,7 +1,9 @@
 // Whole sittings of the real main on a simulated machine, reading the screen between keys.
 import tasks
 import extra/tui
-import server/scenarios { HostProcess, start_command }
+import server/scenarios {
+  HostProcess, main_host, read_file, run_command, start_command, write_file,
+}
 import ./main
 import ./reading { between }
 
@@ -145,5 +147,151 @@ test "sittings with no seed don't all start on the same target" with scenarios {
     }
 
     expect targets.size > 1
+  })
+}
+
+// Plays the keys and quits, and returns what's left on the terminal.
+fn play(arguments: Str, keys: Str) -> List<Text> {
+  var sitting = Sitting(arguments)
+  printed = sitting.press("{keys}qy")
+  expect sitting.process.exit_code() == 0
+  printed.trim().lines().map(line => "{line.trim()}")
+}
+
+// Returns what's said on standard error, which has to come before the screen opens.
+fn refusal(arguments: Str, exit_code: Int) -> Text {
+  process = start_command(arguments, has_terminal: true)
+  expect process.wait_for_exit(1s) == exit_code and not process.terminal_output().contains("\x1b")
+  without_terminal = run_command(arguments)
+  expect without_terminal.exit_code == exit_code and without_terminal.stdout == ""
+  without_terminal.stderr
+}
+
+// The keys that find 1/4 or 3/4, whichever the screen asks for.
+fn keys_for_fourths(screen: Str) -> Text {
+  target = between(screen, "Find ", " (")
+  expect target is "1/4" | "3/4"
+  if target == "1/4" { "22" } else { "2\x1b[C2" }
+}
+
+const ana_after_three = "ana, lesson 2 of 15. Rounds in all: 3. Perfect: 2. To practice: 4."
+
+test "a learner comes back to the same lesson, practice list and turn" with scenarios {
+  scenarios.run(main.main, autostart: false, () => {
+    expect play("--learner Ana --seed 3", "\r5\rs") == [
+      "Rounds played: 2. Perfect rounds: 1. Denominators to practice: 4.",
+      "ana, lesson 2 of 15. Rounds in all: 2. Perfect: 1. To practice: 4.",
+    ]
+
+    // Starting the practice round doesn't use up its turn.
+    _ = play("--learner ana", "\rh")
+    var second = Sitting("--learner ANA")
+    practice = second.press("\r")
+    expect top_row(practice).ends_with("Round 1 (practice again)   Perfect rounds: 0")
+    printed = second.press("{keys_for_fourths(practice)}\rqy")
+    expect printed.trim().lines().map(line => "{line.trim()}")
+      == ["Rounds played: 1. Perfect rounds: 1. Denominators to practice: 4.", ana_after_three]
+
+    record = read_file("records/ana.record")
+    var third = Sitting("--learner ana")
+    fresh = third.press("\r")
+    expect top_row(fresh).ends_with("Round 1   Perfect rounds: 0")
+    expect between(fresh, "/", " (") is "4" | "6" | "10"
+    expect third.press("h\x03").trim().ends_with(ana_after_three)
+    expect third.process.exit_code() == 130 and read_file("records/ana.record") == record
+  })
+}
+
+test "a seed chooses a returning learner's targets" with scenarios {
+  scenarios.run(main.main, autostart: false, () => {
+    _ = play("--learner ana --seed 3", "\r5")
+    var targets = Set<Text>()
+    for seed in 1..=6 {
+      screens = List.filled_by(2, _ => {
+        var sitting = Sitting("--learner ana --seed {seed}")
+        screen = sitting.press("\r")
+        _ = sitting.press("qy")
+        screen
+      })
+
+      expect screens[0] == screens[1]
+      targets.add(screens[0])
+    }
+
+    expect targets.size > 1
+  })
+}
+
+test "a killed game keeps its round, and locks nobody out" with scenarios {
+  scenarios.run(main.main, autostart: false, () => {
+    var killed = Sitting("--learner bo --seed 3")
+    expect killed.press("\rs").contains("Here it is.")
+    killed.process.signal(:kill)
+
+    var back = Sitting("--learner bo")
+    screen = back.press("\r")
+    expect top_row(screen).contains("Round 1 (practice again)")
+      and between(screen, "/", " (") == "5"
+    expect back.press("qy").contains("bo, lesson 1 of 15. Rounds in all: 1. Perfect: 0.")
+  })
+}
+
+test "a new learner has no record until a round is finished" with scenarios {
+  scenarios.run(main.main, autostart: false, () => {
+    expect play("--learner typo", "\rh") == [
+      "Rounds played: 0. Perfect rounds: 0.",
+      "typo, lesson 1 of 15. Rounds in all: 0. Perfect: 0.",
+    ]
+    expect read_file("records/typo.record") is none
+  })
+}
+
+test "a second sitting is refused, while other learners play" with scenarios {
+  scenarios.run(main.main, autostart: false, () => {
+    var ana = Sitting("--learner ana --seed 3"), bo = Sitting("--learner bo --seed 3")
+    for keys in ["", "\r5", "\rs"] {
+      _ = ana.press(keys)
+      expect refusal("--learner Ana", 1) == "expedition: ana is already playing\n"
+    }
+
+    expect bo.press("\rsqy").contains("bo, lesson 1 of 15. Rounds in all: 1. Perfect: 0.")
+    _ = ana.press("qy")
+    expect play("--learner ana", "")[1].contains("Rounds in all: 2. Perfect: 1. To practice: 4.")
+  })
+}
+
+test "a record that's cut short refuses the sitting, and is left as it was" with scenarios {
+  percent_kept = each(50, 0)
+  scenarios.run(main.main, autostart: false, () => {
+    _ = play("--learner bo --seed 3", "\rs")
+    whole = read_file("records/bo.record") else panic("it wasn't saved")
+    cut = whole.first_bytes(whole.size * percent_kept / 100)
+    write_file("records/bo.record", cut)
+    expect refusal("--learner bo", 1)
+      == "expedition: records/bo.record can't be read: it's damaged\n"
+    expect read_file("records/bo.record") == cut
+  })
+}
+
+test "signing in is refused if there's no folder to keep the lock in" with scenarios {
+  scenarios.run(main.main, autostart: false, () => {
+    write_file("records", "a file")
+    expect refusal("--learner bo", 1).contains("records") and read_file("records") == "a file"
+  })
+}
+
+fn changes_to_disk() -> Int { main_host().edit_disk(disk => disk.changes_tried) }
+
+test "a bad name is refused, and neither that nor a sitting with no name makes a file"
+    with scenarios {
+  scenarios.run(main.main, autostart: false, () => {
+    before = changes_to_disk()
+    for name in ["../ana", "ana b", "josé", "abcdefghijklm", ""] {
+      expect refusal("--learner '{name}'", 2).contains("1 to 12 letters")
+    }
+
+    expect play("--seed 3", "\r5") == ["Rounds played: 1. Perfect rounds: 1."]
+    expect changes_to_disk() == before
+      and not main_host().edit_disk(disk => disk.is_folder("records"))
   })
 }

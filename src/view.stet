@@ -5,6 +5,7 @@ import ./advice
 import ./chart
 import ./game { Action, Game }
 import ./help
+import ./learner { Learner }
 import ./round { Round }
 import ./split { Split }
 import ./tick { Tick }
@@ -25,7 +26,12 @@ const faint = Style { dim: true }
 // Reversed, so that it stands out without color too.
 const urgent = Style { color: :yellow, bold: true, reverse: true }
 
-pub data App { game: Game, shows_help: Bool = true, asks_to_quit: Bool = false }
+pub data App {
+  game: Game,
+  learner: Learner? = none,
+  shows_help: Bool = true,
+  asks_to_quit: Bool = false,
+}
 
 pub fn show(edit app: App) {
   // It quits only from the question, and no answer to the question changes the game.
@@ -40,11 +46,20 @@ pub fn show(edit app: App) {
   if app.shows_help {
     if is_going_on() or is_typed('?') or ui.is_pressed(:escape) { app.shows_help = false }
   } else {
-    if action_pressed() is some(action) { app.game.act(action) }
+    if action_pressed() is some(action) { app.act(action) }
     if is_typed('?') { app.shows_help = true }
   }
 
   if is_typed('q') { app.asks_to_quit = true }
+}
+
+// A round is saved by the key that ends it, so that's done before its verdict can be painted.
+fn App.act(edit self, action: Action) {
+  rounds_before = @game.rounds_played
+  @game.act(action)
+  if @game.rounds_played > rounds_before and edit @learner is some(learner) {
+    learner.save(@game.progress) catch _ {}  // Play goes on, and `learner` has taken note.
+  }
 }
 
 fn take_answer(edit asks_to_quit: Bool) {

@@ -1,0 +1,14 @@
+// The learner who is signed in to this sitting.
+import ./name { Name }
+import ./progress { Progress }
+import ./records
+
+pub data Learner { name: Name, is_new: Bool, has_unsaved_rounds: Bool = false }
+
+// Saves the whole of the progress, so one success makes up for any failures before it, and saving
+// twice counts nothing twice.
+pub fn Learner.save(edit self, progress: Progress) {
+  @has_unsaved_rounds = true
+  records.save(@name, progress)
+  @has_unsaved_rounds = false
+}
