@@ -16,9 +16,15 @@ const keys: List<(Text, Text)> = [
 
 const key_width = 8
 
-pub fn draw() {
+pub fn draw(greeting: Text?) {
   ui.column(height: :fill, gap: 1, padding: (2, 1), () => {
-    ui.label("Number Line Expedition", style: Style { color: :yellow, bold: true })
+    // The page fills all 24 rows, so the greeting shares one with the title.
+    ui.row(() => {
+      ui.label("Number Line Expedition", style: Style { color: :yellow, bold: true })
+      ui.spacer()
+      if greeting is some(words) { ui.label(words, style: Style { bold: true }) }
+    })
+
     ui.text(
       "Each round gives you a number to find. Split the line into smaller and smaller parts, until a tick lands exactly on it. Try to use as few splits as you can."
     )

@@ -151,11 +151,15 @@ test "sittings with no seed don't all start on the same target" with scenarios {
 }
 
 // Plays the keys and quits, and returns what's left on the terminal.
+fn Sitting.quit(edit self, keys: Str) -> List<Text> {
+  printed = @press("{keys}qy")
+  expect @process.exit_code() == 0
+  printed.trim().lines().map(line => "{line.trim()}")
+}
+
 fn play(arguments: Str, keys: Str) -> List<Text> {
   var sitting = Sitting(arguments)
-  printed = sitting.press("{keys}qy")
-  expect sitting.process.exit_code() == 0
-  printed.trim().lines().map(line => "{line.trim()}")
+  sitting.quit(keys)
 }
 
 // Returns what's said on standard error, which has to come before the screen opens.
@@ -178,7 +182,15 @@ const ana_after_three = "ana, lesson 2 of 15. Rounds in all: 3. Perfect: 2. To p
 
 test "a learner comes back to the same lesson, practice list and turn" with scenarios {
   scenarios.run(main.main, autostart: false, () => {
-    expect play("--learner Ana --seed 3", "\r5\rs") == [
+    var first = Sitting("--learner Ana --seed 3")
+    expect first.screen().contains("New learner: ana.")
+    for (keys, standing, target) in [("\r", "lesson 1", "3/5"), ("5\r", "lesson 2", "3/4")] {
+      screen = first.press(keys)
+      expect top_row(screen).starts_with("ana, {standing} of 15")
+        and screen.contains("Find {target}")
+    }
+
+    expect first.quit("s") == [
       "Rounds played: 2. Perfect rounds: 1. Denominators to practice: 4.",
       "ana, lesson 2 of 15. Rounds in all: 2. Perfect: 1. To practice: 4.",
     ]
@@ -186,10 +198,10 @@ test "a learner comes back to the same lesson, practice list and turn" with scen
     // Starting the practice round doesn't use up its turn.
     _ = play("--learner ana", "\rh")
     var second = Sitting("--learner ANA")
+    expect second.screen().contains("Welcome back, ana.")
     practice = second.press("\r")
     expect top_row(practice).ends_with("Round 1 (practice again)   Perfect rounds: 0")
-    printed = second.press("{keys_for_fourths(practice)}\rqy")
-    expect printed.trim().lines().map(line => "{line.trim()}")
+    expect second.quit("{keys_for_fourths(practice)}\r")
       == ["Rounds played: 1. Perfect rounds: 1. Denominators to practice: 4.", ana_after_three]
 
     record = read_file("records/ana.record")
@@ -229,6 +241,7 @@ test "a killed game keeps its round, and locks nobody out" with scenarios {
     killed.process.signal(:kill)
 
     var back = Sitting("--learner bo")
+    expect back.screen().contains("Welcome back, bo.")
     screen = back.press("\r")
     expect top_row(screen).contains("Round 1 (practice again)")
       and between(screen, "/", " (") == "5"
@@ -243,6 +256,8 @@ test "a new learner has no record until a round is finished" with scenarios {
       "typo, lesson 1 of 15. Rounds in all: 0. Perfect: 0.",
     ]
     expect read_file("records/typo.record") is none
+    var again = Sitting("--learner typo")
+    expect again.screen().contains("New learner: typo.")
   })
 }
 

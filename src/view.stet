@@ -107,7 +107,7 @@ fn is_typed(key: Char) -> Bool {
 }
 
 fn draw_screen(app: App, columns: Size, rows: Size) {
-  if app.shows_help { help.draw() } else { draw(app.game, columns) }
+  if app.shows_help { help.draw(app.learner?.greeting()) } else { draw(app, columns) }
   if app.asks_to_quit {
     ui.overlay(:bottom_left, width: :fill, () => {
       ui.text("Quit? Press y to quit, or any other key to keep playing.", style: urgent)
@@ -121,10 +121,11 @@ fn draw_screen(app: App, columns: Size, rows: Size) {
   }
 }
 
-fn draw(game: Game, columns: Size) {
+fn draw(app: App, columns: Size) {
+  game = app.game
   round = game.round
   padded(() => {
-    draw_title(game)
+    draw_title(game, app.learner)
     draw_goal(round)
     ui.label("")
   })
@@ -150,9 +151,11 @@ fn draw(game: Game, columns: Size) {
 
 fn padded(children: fn()) { ui.column(height: :fit, padding: (1, 0), children: children) }
 
-fn draw_title(game: Game) {
+fn draw_title(game: Game, learner: Learner?) {
   ui.row(style: faint, () => {
-    ui.label("Number Line Expedition")
+    ui.label(
+      learner.map(playing => game.progress.standing(playing.name)) else "Number Line Expedition"
+    )
     ui.spacer()
     review = if game.coach.is_reviewing { " (practice again)" } else { "" }
     ui.label("Round {game.round_number()}{review}   Perfect rounds: {game.clean_rounds}")

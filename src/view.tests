@@ -1,5 +1,6 @@
 import ./coach { all_puzzles }
-import ./game { game_with }
+import ./game { game_after, game_with }
+import ./name { named }
 import ./puzzle { Kind, Puzzle }
 import ./reading { Reading, between, read_figures, read_words }
 import ./round { played }
@@ -396,4 +397,27 @@ test "a sitting is the same with resizes and backing out of quitting between its
   session.resize((80, 24))
   expect render(edit session, edit app).text() == screen_after(edit calm, "")
   expect is_same_game(app.game, calm.game) and not session.has_quit()
+}
+
+test "the instructions greet a learner, and nothing else on them moves" {
+  (is_new, greeting) =
+    each((true, "New learner: abcdefghijkl."), (false, "Welcome back, abcdefghijkl."))
+  var plain = App { game: Game(1) }
+  var app = App { game: Game(1), learner: Learner { name: named("ABCDEFGHIJKL"), is_new } }
+  screen = screen_after(edit app, "")
+  expect screen.contains(greeting) and screen.contains("Press Enter to play.")
+  expect screen.replace(greeting, "").lines().map(row => "{row.trim_end()}")
+    == screen_after(edit plain, "").lines().map(row => "{row.trim_end()}")
+}
+
+test "a learner's standing replaces the title, and the longest fits beside the counts" {
+  var plain = App { game: Game(1) }
+  expect screen_after(edit plain, "\r").starts_with(" Number Line Expedition  ")
+
+  (passed, standing) = each((14, "lesson 15 of 15"), (15, "lessons done"))
+  game = game_after(1, List.filled(passed, true) + List.filled(101, false))
+  var app = App { game, learner: Learner { name: named("abcdefghijkl"), is_new: true } }
+  top_row = screen_after(edit app, "\r").lines()[0].words().list().join(" ")
+  expect top_row
+    == "abcdefghijkl, {standing} Round {passed + 102} (practice again) Perfect rounds: {passed}"
 }
