@@ -6,6 +6,7 @@ import io
 import screen_io { ScreenIo }
 import system
 import terminal
+import unix
 import extra/term_ui as ui
 import ./game { Game }
 import ./learner { Learner }
@@ -25,10 +26,9 @@ Options is cli.Cli { learner as "--learner NAME" }
 // How long the program has to finish after a signal such as SIGTERM.
 const time_to_stop = 5s
 
-// Takes over the terminal, runs the view until it ends, and then puts the terminal back and prints
-// the summary.
-fn run_on_screen(edit app: App) -> ui.Ending {
-  (ending, received) = terminal.full_screen(time_to_stop, screen => with ScreenIo = screen.io() {
+// Takes over the terminal, runs the view until it ends, and then puts the terminal back.
+fn run_on_screen(edit app: App) -> (ui.Ending, unix.SignalKind?) {
+  terminal.full_screen(time_to_stop, screen => with ScreenIo = screen.io() {
     // Without the mouse, the terminal's own text selection keeps working.
     ui.run(
       edit app,
@@ -36,14 +36,15 @@ fn run_on_screen(edit app: App) -> ui.Ending {
       (edit draft, edit provider) => with ui.View = edit provider { view.show(edit draft) },
     )
   })
+}
 
-  match received {
-    // It exits by that signal once main has returned. There may be no terminal left to print on.
-    some(signal) => Signals.exit_with_signal(signal)
-    none => print_summary(app)
+// Tries once more to save any rounds that weren't, and says so if it can't.
+fn save_on_stopping(edit app: App) {
+  if app.has_unsaved_rounds() and edit app.learner is some(learner) {
+    learner.save(app.game.progress) catch e {
+      io.print_error("expedition: {learner.name}'s progress wasn't saved: {e}")
+    }
   }
-
-  ending
 }
 
 fn print_summary(app: App) {
@@ -52,12 +53,20 @@ fn print_summary(app: App) {
 }
 
 fn play(take app: App) -> u8 {
-  ending = run_on_screen(edit app) catch e {
+  (ending, received) = run_on_screen(edit app) catch e {
+    save_on_stopping(edit app)
     return io.report(1, "expedition: can't use the terminal: {e}")
   }
 
+  save_on_stopping(edit app)
+  match received {
+    // It exits by that signal once main has returned. There may be no terminal left to print on.
+    some(signal) => Signals.exit_with_signal(signal)
+    none => print_summary(app)
+  }
+
   match ending {
-    :quit => 0
+    :quit => if app.has_unsaved_rounds() { 1 } else { 0 }
     :interrupted => 130  // as a shell reports Ctrl-C
   }
 }

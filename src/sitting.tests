@@ -2,7 +2,8 @@
 import tasks
 import extra/tui
 import server/scenarios {
-  HostProcess, main_host, read_file, run_command, start_command, write_file,
+  HostProcess, becomes_true, main_host, power_loss, read_file, run_command, set_disk_fault,
+  start_command, write_file,
 }
 import ./main
 import ./reading { between }
@@ -308,5 +309,83 @@ test "a bad name is refused, and neither that nor a sitting with no name makes a
     expect play("--seed 3", "\r5") == ["Rounds played: 1. Perfect rounds: 1."]
     expect changes_to_disk() == before
       and not main_host().edit_disk(disk => disk.is_folder("records"))
+  })
+}
+
+const unsaved_warning = "Progress isn't being saved."
+const cy_after_one = "cy, lesson 2 of 15. Rounds in all: 1. Perfect: 1."
+
+// Returns a sitting whose first round was perfect, and couldn't be saved.
+fn on_full_disk() -> Sitting {
+  var sitting = Sitting("--learner cy --seed 3")
+  _ = sitting.press("\r")
+  set_disk_fault(:full)
+  screen = sitting.press("5")
+  expect screen.contains("Perfect!") and screen.contains(unsaved_warning)
+  sitting
+}
+
+test "if the disk stays full, stopping says so, and 1 replaces just status 0" with scenarios {
+  (keys, exit_code) = each(("qy", 1), ("\x03", 130))
+  scenarios.run(main.main, autostart: false, () => {
+    var sitting = on_full_disk()
+    expect sitting.press("\r").contains(unsaved_warning)
+    expect sitting.press(keys).contains(cy_after_one) and sitting.process.exit_code() == exit_code
+    expect sitting.process.stderr().starts_with("expedition: cy's progress wasn't saved: ")
+    expect read_file("records/cy.record") is none
+  })
+}
+
+test "once there's room, the next round saves both and clears the warning" with scenarios {
+  scenarios.run(main.main, autostart: false, () => {
+    var sitting = on_full_disk()
+    set_disk_fault(:ok)
+    screen = sitting.press("\rs")
+    expect screen.contains("Here it is.") and not screen.contains(unsaved_warning)
+    sitting.process.signal(:kill)
+    expect play("--learner cy", "")[1]
+      == "cy, lesson 2 of 15. Rounds in all: 2. Perfect: 1. To practice: 4."
+  })
+}
+
+test "once there's room, any way of stopping saves" with scenarios {
+  way = each("quit", "Ctrl-C", "hangup", "SIGTERM")
+  scenarios.run(main.main, autostart: false, () => {
+    var sitting = on_full_disk()
+    set_disk_fault(:ok)
+    match way {
+      "quit" => _ = sitting.quit("")
+      "Ctrl-C" => sitting.process.type_text("\x03")
+      "hangup" => sitting.process.signal(:hup)
+      else => sitting.process.signal(:term)
+    }
+
+    expect sitting.process.wait_for_exit(1s) is not none and sitting.process.stderr() == ""
+    expect play("--learner cy", "")[1] == cy_after_one
+  })
+}
+
+test "a save on stopping leaves practice next, though its round had started" with scenarios {
+  scenarios.run(main.main, autostart: false, () => {
+    var sitting = on_full_disk()
+    expect sitting.press("\rs\r").contains("(practice again)")
+    set_disk_fault(:ok)
+    _ = sitting.quit("")
+    var back = Sitting("--learner cy")
+    expect back.press("\r").contains("Round 1 (practice again)")
+  })
+}
+
+test "a verdict isn't shown while a slow disk is still saving its round" with scenarios {
+  scenarios.run(main.main, autostart: false, () => {
+    var sitting = Sitting("--learner cy --seed 3")
+    _ = sitting.press("\r")
+    set_disk_fault(:slow(2s))
+    expect not sitting.press("5").contains("Found it")
+    expect becomes_true(10s, () => sitting.process.terminal_output().contains("Found it"))
+    power_loss()
+    set_disk_fault(:ok)
+    main_host().start()
+    expect play("--learner cy", "")[1] == cy_after_one
   })
 }

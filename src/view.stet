@@ -33,6 +33,8 @@ pub data App {
   asks_to_quit: Bool = false,
 }
 
+pub fn App.has_unsaved_rounds(self) -> Bool { @learner?.has_unsaved_rounds else false }
+
 pub fn show(edit app: App) {
   // It quits only from the question, and no answer to the question changes the game.
   claim if not old app.asks_to_quit { ui.quit never called }
@@ -58,7 +60,7 @@ fn App.act(edit self, action: Action) {
   rounds_before = @game.rounds_played
   @game.act(action)
   if @game.rounds_played > rounds_before and edit @learner is some(learner) {
-    learner.save(@game.progress) catch _ {}  // Play goes on, and `learner` has taken note.
+    learner.save(@game.progress) catch _ {}  // Play goes on, under a warning.
   }
 }
 
@@ -108,6 +110,10 @@ fn is_typed(key: Char) -> Bool {
 
 fn draw_screen(app: App, columns: Size, rows: Size) {
   if app.shows_help { help.draw(app.learner?.greeting()) } else { draw(app, columns) }
+  if app.shows_help and app.has_unsaved_rounds() {
+    ui.overlay(:top_left, width: :fill, () => warn_of_unsaved_rounds())
+  }
+
   if app.asks_to_quit {
     ui.overlay(:bottom_left, width: :fill, () => {
       ui.text("Quit? Press y to quit, or any other key to keep playing.", style: urgent)
@@ -120,6 +126,8 @@ fn draw_screen(app: App, columns: Size, rows: Size) {
     })
   }
 }
+
+fn warn_of_unsaved_rounds() { ui.label("Progress isn't being saved.", style: urgent) }
 
 fn draw(app: App, columns: Size) {
   game = app.game
@@ -138,7 +146,8 @@ fn draw(app: App, columns: Size) {
 
   ui.canvas((edit frame) => chart.draw(edit frame, round.line, options))
   padded(() => {
-    ui.label("")
+    // This comes just above the verdict, so a window that has room for that shows it too.
+    if app.has_unsaved_rounds() { warn_of_unsaved_rounds() } else { ui.label("") }
     draw_status(round)
     ui.separator()
     ui.column(

@@ -421,3 +421,30 @@ test "a learner's standing replaces the title, and the longest fits beside the c
   expect top_row
     == "abcdefghijkl, {standing} Round {passed + 102} (practice again) Perfect rounds: {passed}"
 }
+
+const unsaved_warning = "Progress isn't being saved."
+
+fn with_unsaved_rounds(take app: App) -> App {
+  App { ..app, learner: Learner { name: named("cy"), is_new: true, has_unsaved_rounds: true } }
+}
+
+test "every screen warns of unsaved rounds, on a row that was blank" {
+  var app = with_unsaved_rounds(App { ..app_on(each(Page.all)), asks_to_quit: each(false, true) })
+  var saved = App { ..app, learner: Learner { name: named("cy"), is_new: true } }
+  screen = screen_after(edit app, "")
+  expect screen.contains(unsaved_warning)
+  expect screen.replace(unsaved_warning, "").lines().map(row => "{row.trim_end()}")
+    == screen_after(edit saved, "").lines().map(row => "{row.trim_end()}")
+}
+
+test "no window shows a verdict without the warning about unsaved rounds" {
+  var app = with_unsaved_rounds(App { ..app_on(:verdict), asks_to_quit: each(false, true) })
+  for columns in [12, 20, 29, 40, 79, 80, 200] {
+    for rows in 1..=30 {
+      screen = screen_after(edit app, "", (columns, rows))
+      if screen.contains("Found it") {
+        expect screen.contains(if columns >= 29 { unsaved_warning } else { "Progress" })
+      }
+    }
+  }
+}
