@@ -1,6 +1,6 @@
 // expedition
 //
-// Runs the game on the terminal until the player quits.
+// Runs the game on the terminal until the player quits, or reports on the class.
 import cli
 import io
 import screen_io { ScreenIo }
@@ -13,13 +13,15 @@ import ./learner { Learner }
 import ./name { Name }
 import ./progress { Progress }
 import ./records
+import ./report { Entry }
 import ./view { App }
 
 // A game of finding fractions and decimals on a number line.
 data Options {
   seed: Int?,      // start everyone who uses this number on the same targets
   learner: Name?,  // play with this learner's record
-}
+  report: Bool,    // print each learner's progress, and what the class needs
+} where not report or seed is none and learner is none, "--report takes no --learner or --seed"
 
 Options is cli.Cli { learner as "--learner NAME" }
 
@@ -79,9 +81,29 @@ fn play_as(name: Name, seed: Int) -> u8 {
   play(App { game: Game.resume(seed, saved else Progress()), learner })
 }
 
+fn print_report() -> u8 {
+  var class = List<Entry>()
+  for name in records.names() {
+    saved = records.load(name) catch _ {
+      class.push(Entry { name, progress: none })
+      continue
+    }
+
+    // It may have been removed since the folder was listed.
+    if saved is not none { class.push(Entry { name, progress: saved }) }
+  }
+
+  for line in report.lines(class) { Console.print(line) }
+  if class.any(entry => entry.progress is none) { 1 } else { 0 }
+}
+
+fn run(options: Options) -> u8 {
+  if options.report { return print_report() }
+  seed = options.seed else Random.below(Int.max_value())
+  if options.learner is some(name) { play_as(name, seed) } else { play(App { game: Game(seed) }) }
+}
+
 fn main() -> u8 {
   options = cli.read<Options>("expedition") catch e { return cli.report(e) }
-  seed = options.seed else Random.below(Int.max_value())
-  name = options.learner else return play(App { game: Game(seed) })
-  play_as(name, seed) catch e { io.report(1, "expedition: {system.unquoted_line("{e}")}") }
+  run(options) catch e { io.report(1, "expedition: {system.unquoted_line("{e}")}") }
 }

@@ -53,3 +53,12 @@ pub fn save(name: Name, progress: Progress) {
   _ = load(name)  // A record isn't overwritten even if it went bad during the sitting.
   io.Folder.open_to_edit(folder).save(file_name(name), progress.to_record())
 }
+
+// Returns the learners who have a record, good or bad. It takes no lock, and changes nothing.
+pub fn names() -> List<Name> {
+  files = io.list_names(folder) catch io.Error { reason: :missing, .. } { return [] }
+  files.filter_map(file => {
+    name = try Name.of(try file.strip_suffix(extension))
+    if file == file_name(name) { name } else { none }  // Signing in never finds Ana.record.
+  })
+}

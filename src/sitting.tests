@@ -2,8 +2,8 @@
 import tasks
 import extra/tui
 import server/scenarios {
-  HostProcess, becomes_true, main_host, power_loss, read_file, run_command, set_disk_fault,
-  start_command, write_file,
+  CommandResult, HostProcess, becomes_true, main_host, power_loss, read_file, remove_file,
+  run_command, set_disk_fault, start_command, write_file,
 }
 import ./main
 import ./reading { between }
@@ -276,13 +276,19 @@ test "a second sitting is refused, while other learners play" with scenarios {
   })
 }
 
+// Returns what's left of it.
+fn cut_record(path: Str, percent_kept: Int) -> Text {
+  whole = read_file(path) else panic("{path} wasn't saved")
+  cut = whole.first_bytes(whole.size * percent_kept / 100)
+  write_file(path, cut)
+  cut
+}
+
 test "a record that's cut short refuses the sitting, and is left as it was" with scenarios {
   percent_kept = each(50, 0)
   scenarios.run(main.main, autostart: false, () => {
     _ = play("--learner bo --seed 3", "\rs")
-    whole = read_file("records/bo.record") else panic("it wasn't saved")
-    cut = whole.first_bytes(whole.size * percent_kept / 100)
-    write_file("records/bo.record", cut)
+    cut = cut_record("records/bo.record", percent_kept)
     expect refusal("--learner bo", 1)
       == "expedition: records/bo.record can't be read: it's damaged\n"
     expect read_file("records/bo.record") == cut
@@ -342,9 +348,10 @@ test "once there's room, the next round saves both and clears the warning" with 
     set_disk_fault(:ok)
     screen = sitting.press("\rs")
     expect screen.contains("Here it is.") and not screen.contains(unsaved_warning)
-    sitting.process.signal(:kill)
-    expect play("--learner cy", "")[1]
-      == "cy, lesson 2 of 15. Rounds in all: 2. Perfect: 1. To practice: 4."
+    expect_report(0, [
+      "cy, lesson 2 of 15. Rounds in all: 2. Perfect: 1. To practice: 4.",
+      "Class needs: 4 (1 learner).",
+    ])
   })
 }
 
@@ -387,5 +394,87 @@ test "a verdict isn't shown while a slow disk is still saving its round" with sc
     set_disk_fault(:ok)
     main_host().start()
     expect play("--learner cy", "")[1] == cy_after_one
+  })
+}
+
+fn expect_report(exit_code: Int, lines: [Text]) {
+  before = changes_to_disk()
+  expect run_command("--report") == CommandResult { exit_code, stdout: "{lines.join("\n")}\n" }
+  expect changes_to_disk() == before
+}
+
+const class_report: List<Text> = [
+  "40712, lesson 1 of 15. Rounds in all: 1. Perfect: 0. To practice: 5.",
+  ana_after_three,
+  "bo, lesson 1 of 15. Rounds in all: 1. Perfect: 0. To practice: 5.",
+  "Class needs: 5 (2 learners), 4 (1 learner).",
+]
+
+fn hold_class() {
+  _ = play("--learner Ana --seed 3", "\r5\rs")
+  var ana = Sitting("--learner ANA")
+  _ = ana.quit(keys_for_fourths(ana.press("\r")))
+  _ = play("--learner bo --seed 3", "\rs")
+  _ = play("--learner 40712 --seed 3", "\rs")
+  _ = play("--learner typo", "\r")
+}
+
+test "the report covers the class, also while learners play" with scenarios {
+  scenarios.run(main.main, autostart: false, () => {
+    hold_class()
+    expect_report(0, class_report)
+
+    var ana = Sitting("--learner ana"), bo = Sitting("--learner bo")
+    expect refusal("--learner Ana", 1).contains("ana is already playing")
+    expect bo.screen().contains("Welcome back, bo.")
+    expect_report(0, class_report)
+    _ = (ana.quit(""), bo.quit(""))
+    expect_report(0, class_report)
+  })
+}
+
+test "a bad record keeps its place in the report, and counts for nothing" with scenarios {
+  percent_kept = each(50, 0)
+  scenarios.run(main.main, autostart: false, () => {
+    hold_class()
+    _ = cut_record("records/bo.record", percent_kept)
+    expect_report(
+      1,
+      class_report[..2]
+        + ["bo: the record can't be read.", "Class needs: 4 (1 learner), 5 (1 learner)."],
+    )
+
+    // This is how README.md has a teacher start a learner afresh.
+    remove_file("records/bo.record")
+    var bo = Sitting("--learner bo")
+    expect bo.screen().contains("New learner: bo.")
+  })
+}
+
+test "the report finds no learners without the folder, or among other files" with scenarios {
+  scenarios.run(main.main, autostart: false, () => {
+    expect_report(0, ["No learners yet."])
+    for file in [
+      "notes.txt", "bo", "Bo.record", "bo.record.bak", ".record", ".bo.lock", "a b.record",
+      "abcdefghijklm.record", "old/bo.record",
+    ] {
+      write_file("records/{file}", "")
+    }
+
+    expect_report(0, ["No learners yet."])
+  })
+}
+
+test "the report is refused with a learner or a seed, or if the folder can't be read"
+    with scenarios {
+  scenarios.run(main.main, autostart: false, () => {
+    before = changes_to_disk()
+    for option in ["--learner ana", "--seed 3"] {
+      expect refusal("--report {option}", 2).contains("--report takes no --learner or --seed")
+    }
+
+    expect changes_to_disk() == before
+    write_file("records", "a file")
+    expect refusal("--report", 1).contains("records")
   })
 }
