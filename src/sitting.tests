@@ -6,7 +6,7 @@ import server/scenarios {
   run_command, set_disk_fault, start_command, write_file,
 }
 import ./main
-import ./reading { between }
+import ./reading { between, read_digits }
 
 // The program on a terminal of its own.
 type Sitting { process: HostProcess, pane: tui.Pane, bytes_shown: Size = 0 }
@@ -476,5 +476,62 @@ test "the report is refused with a learner or a seed, or if the folder can't be 
     expect changes_to_disk() == before
     write_file("records", "a file")
     expect refusal("--report", 1).contains("records")
+  })
+}
+
+// Returns how many rounds the report gives this learner, whose record mustn't be bad.
+fn rounds_reported(name: Str) -> Int {
+  printed = run_command("--report")
+  expect printed.exit_code == 0
+  line =
+    printed.stdout.lines().first_where(each_line => each_line.starts_with("{name},")) else return 0
+  read_digits(between(line, "Rounds in all: ", "."))
+}
+
+test "whatever fails, a verdict that's seen with no warning is counted exactly once"
+    with scenarios {
+  set_time_limit(120s)
+  earlier = each(0, 1)
+  scenarios.run(main.main, autostart: false, () => {
+    if earlier > 0 { _ = play("--learner ana", "\rs") }
+    var promised = 0
+    simulate(() => {
+      var sitting = Sitting("--learner ana")
+      for round in 1..=2 {
+        screen = sitting.press("\rs")
+        is_this_verdict = screen.contains("Round {round}") and screen.contains("Here it is.")
+        if is_this_verdict and not screen.contains(unsaved_warning) { promised = round }
+      }
+
+      sitting.process.type_text("qy")
+      if sitting.process.wait_for_exit(1h) == 0 {
+        // Status 0 promises the rounds in the summary. An injected panic may have undone one.
+        promised = max(promised, read_digits(between(sitting.screen(), "Rounds played: ", ".")))
+      }
+    })
+
+    power_loss()
+    main_host().start()
+    counted = rounds_reported("ana")
+    expect earlier + promised <= counted <= earlier + 2
+    _ = play("--learner ana", "\rs")
+    expect rounds_reported("ana") == counted + 1
+  })
+}
+
+test "sittings and reports that race each other lose no round, and add none" with scenarios {
+  set_time_limit(120s)
+  names = ["ana", "Ana", "ANA", "bo"]
+  scenarios.run(main.main, autostart: false, () => {
+    exit_codes = simulate(only: [], () => {
+      processes = names.map(name => start_command("--learner {name}", has_terminal: true))
+      for process in processes { process.type_text("\rsqy") }
+      for _ in 0..3 { expect rounds_reported("bo") <= 1 }
+      processes.map(process => process.wait_for_exit(1h))
+    })
+
+    sittings = exit_codes[..3].count(code => code == 0)
+    expect sittings >= 1 and exit_codes[..3].count(code => code == 1) == 3 - sittings
+    expect exit_codes[3] == 0 and rounds_reported("ana") == sittings and rounds_reported("bo") == 1
   })
 }
