@@ -5,3 +5,9 @@ limits src/main.stet
   may edit records
   may run nothing
   only src/records may use files
+
+// The script runs the built game, and fills its folder with a large class.
+limits test/run.stet
+  may edit records
+  may run $PROGRAM *
+  only test/run may use files

@@ -26,6 +26,6 @@ fn needs(class: [Entry]) -> Text {
   if learners.is_empty() { return "Class needs: nothing." }
   listed = learners.entry_list()
     .sorted_by(need => (-need.value, need.key))
-    .map(need => "{need.key} ({need.value.with_noun("learner", "learners")})")
+    .map(need => "{need.key} ({need.value} {if need.value == 1 { "learner" } else { "learners" }})")
   "Class needs: {listed.join(", ")}."
 }
