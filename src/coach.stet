@@ -39,6 +39,8 @@ pub const rounds_to_settle = 2
 
 pub data Trouble { topic: Topic, rounds_owed: Int }
 
+pub spec fn total_owed(troubles: [Trouble]) -> Int { troubles.sum(trouble => trouble.rounds_owed) }
+
 pub type Coach {
   rng: random.Rng,
   last_target: Fraction? = none,
@@ -53,6 +55,8 @@ pub type Coach {
 
 // Returns the coach as it was when the last round finished, but with targets drawn afresh.
 pub fn Coach.resume(seed: Int, progress: Progress) -> Coach {
+  proved require progress.is_possible()
+
   Coach {
     rng: random.new(seed),
     lessons_passed: progress.lessons_passed,
@@ -88,6 +92,7 @@ pub fn Coach.deal(edit self) -> Puzzle {
   claim @is_reviewing == (not old @is_reviewing and @troubles.size > 0)
   claim if @is_reviewing { result.topic() == @troubles[0].topic }
   claim if not @is_reviewing { @is_in_lesson(result.topic()) }
+  claim if not @is_reviewing { is_taught_by(result.topic(), @lessons_passed) }
   claim @troubles == old @troubles and @lessons_passed == old @lessons_passed
 
   @is_reviewing = not @is_reviewing and @troubles.size > 0
@@ -119,6 +124,12 @@ pub fn Coach.record(edit self, topic: Topic, was_clean: Bool) {
   claim every other: Topic {
     other == topic or @rounds_owed(other) == (old self).rounds_owed(other)
   }
+
+  // The list changes by this topic alone.
+  claim every trouble in @troubles { trouble.topic == topic or (old @troubles).has(trouble) }
+  claim total_owed(@troubles) - @rounds_owed(topic)
+    == total_owed(old @troubles) - (old self).rounds_owed(topic)
+  claim @troubles.size <= (old @troubles).size + if was_clean { 0 } else { 1 }
 
   // The topic goes to the back of the line, and those that were behind it move up.
   claim @place_in_line(topic) is not some(at) or at == @troubles.size - 1

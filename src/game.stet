@@ -1,7 +1,7 @@
 // A sitting: one round after another.
 part proofs/game
 
-import ./coach { Coach, denominators_of }
+import ./coach { Coach, denominators_of, is_taught_by }
 import ./line { Direction }
 import ./progress { Progress }
 import ./puzzle { Topic }
@@ -32,6 +32,13 @@ pub type Game {
   claim @round.is_over()
     or not @coach.is_reviewing
     or @coach.place_in_line(@round.puzzle.topic()) == 0
+  // The progress is the coach's, but for the turn that a round in progress has taken.
+  claim @progress.lessons_passed == @coach.lessons_passed and @progress.troubles == @coach.troubles
+  claim @coach.is_reviewing
+    == if @round.is_over() { @progress.was_reviewing } else { @progress.is_review_next() }
+  // No play leads to a record that would be refused as impossible.
+  claim @progress.is_possible()
+  claim @round.is_over() or is_taught_by(@round.puzzle.topic(), @coach.lessons_passed)
 
 pub fn Game.new(seed: Int) -> Game {
   // A sitting starts with a clean record, and a fresh round from the first lesson.
@@ -45,6 +52,17 @@ pub fn Game.new(seed: Int) -> Game {
 
 // Starts a sitting as if the player had just gone on from their last finished round.
 pub fn Game.resume(seed: Int, take progress: Progress) -> Game {
+  proved require progress.is_possible()
+  claim result.progress == progress and result.rounds_played == 0 and result.clean_rounds == 0
+  claim result.coach.is_reviewing == progress.is_review_next()
+  claim if result.coach.is_reviewing {
+    result.round.puzzle.topic() == progress.troubles[0].topic
+  } else {
+    result.coach.is_in_lesson(result.round.puzzle.topic())
+  }
+
+  claim result.round == Round(result.round.puzzle)
+
   var coach = Coach.resume(seed, progress)
   round = Round(coach.deal())
   Game { coach, round, progress }
@@ -139,6 +157,16 @@ pub fn Game.act(edit self, action: Action) {
       and @coach.lessons_passed == (old @coach).lessons_passed + if is_pass { 1 } else { 0 }
   }
 
+  // A round is counted once, as it ends. Until then it leaves no trace in the progress.
+  claim if ends_round(before, @round) {
+    @rounds_played == old @rounds_played + 1
+      and @progress.rounds == (old @progress).rounds + 1
+      and @progress.clean_rounds
+        == (old @progress).clean_rounds + if @round.is_clean() { 1 } else { 0 }
+  } else {
+    @rounds_played == old @rounds_played and @progress == old @progress
+  }
+
   // While there's trouble, every other round goes back to the topic that has waited longest.
   claim if starts_round {
     @coach.is_reviewing == (not (old @coach).is_reviewing and @coach.troubles.size > 0)
@@ -183,14 +211,24 @@ pub fn Game.act(edit self, action: Action) {
   if @round.is_over() {
     @rounds_played += 1
     if @round.is_clean() { @clean_rounds += 1 }
-    @coach.record(@round.puzzle.topic(), @round.is_clean())
-    @progress = Progress {
-      rounds: @progress.rounds + 1,
-      clean_rounds: @progress.clean_rounds + if @round.is_clean() { 1 } else { 0 },
-      lessons_passed: @coach.lessons_passed,
-      troubles: @coach.troubles,
-      was_reviewing: @coach.is_reviewing,
-    }
+    record_round(edit @coach, edit @progress, @round.puzzle.topic(), @round.is_clean())
+  }
+}
+
+fn record_round(edit coach: Coach, edit progress: Progress, topic: Topic, was_clean: Bool) {
+  proved require progress.is_possible() and is_taught_by(topic, coach.lessons_passed)
+  proved require progress.lessons_passed == coach.lessons_passed
+    and progress.troubles == coach.troubles
+  proved require not coach.is_reviewing or coach.is_troubled_by(topic)
+  claim progress.is_possible()
+
+  coach.record(topic, was_clean)
+  progress = Progress {
+    rounds: progress.rounds + 1,
+    clean_rounds: progress.clean_rounds + if was_clean { 1 } else { 0 },
+    lessons_passed: coach.lessons_passed,
+    troubles: coach.troubles,
+    was_reviewing: coach.is_reviewing,
   }
 }
 

@@ -1,6 +1,8 @@
 // What a learner carries from one sitting to the next.
 import json { Json }
-import ./coach { Trouble, denominators_of, is_taught_by, lesson_count, rounds_to_settle }
+import ./coach {
+  Trouble, denominators_of, is_taught_by, lesson_count, rounds_to_settle, total_owed,
+}
 import ./name { Name }
 
 // Where things stood when the last round finished. A round in progress has no part in it.
@@ -15,11 +17,35 @@ pub data Progress {
 pub Progress is Json { is_saved = true }
 
 pub fn Progress.new() -> Progress {
+  claim result.is_possible()
+
   Progress { rounds: 0, clean_rounds: 0, lessons_passed: 0, troubles: [], was_reviewing: false }
 }
 
+pub spec fn Progress.is_review_next(self) -> Bool { not @was_reviewing and @troubles.size > 0 }
+
 // Whether the counts and the practice list agree with each other and with the lessons.
-pub fn Progress.is_possible(self) -> Bool {
+pub spec fn Progress.is_possible(self) -> Bool {
+  opaque
+  slips = @rounds - @clean_rounds
+  clean_reviews = @clean_rounds - @lessons_passed
+  clean_reviews >= 0
+    and @troubles.size <= slips
+    and clean_reviews + total_owed(@troubles) <= 2 * slips
+    and (not @was_reviewing or slips > 0 and @rounds >= 2)
+    and (slips == 0 or @troubles.size > 0 or @clean_rounds >= 2)
+    and (every trouble in @troubles {
+      (trouble.rounds_owed == 2 or trouble.rounds_owed == 1 and @clean_rounds > 0)
+        and is_taught_by(trouble.topic, @lessons_passed)
+    })
+    and every i in 0..@troubles.size {
+      every j in 0..i { @troubles[i].topic != @troubles[j].topic }
+    }
+}
+
+fn Progress.adds_up(self) -> Bool {
+  claim result == @is_possible()
+
   slips = @rounds - @clean_rounds
   clean_reviews = @clean_rounds - @lessons_passed
   if slips < 0 or clean_reviews < 0 or @troubles.size > slips { return false }
@@ -44,8 +70,15 @@ pub fn Progress.to_record(self) -> Text { json.encode(self) }
 
 // Returns none if the record is damaged, cut short or impossible.
 pub fn Progress.from_record(record: [u8]) -> Progress? {
+  claim if result is some(progress) { progress.rounds > 0 and progress.is_possible() }
+
   saved = json.decode_saved<Progress>(record) catch _ { return none }
-  if saved.rounds > 0 and saved.is_possible() { saved } else { none }
+  if saved.rounds > 0 and saved.adds_up() { saved } else { none }
+}
+
+pub proof fn a_record_reads_back(progress: Progress) {
+  require progress.rounds > 0, progress.is_possible()
+  claim Progress.from_record(progress.to_record()) == progress
 }
 
 pub fn Progress.standing(self, name: Name) -> Text {

@@ -39,6 +39,8 @@ pub fn lock(name: Name) -> io.File {
 
 // Returns none if the learner has no record.
 pub fn load(name: Name) -> Progress? {
+  claim if succeeds and result is some(progress) { progress.is_possible() }
+
   record = io.Folder.open_to_read(folder).read(file_name(name)) catch e {
     if e.reason is :missing { return none }
     fail BadRecord { name, reason: e.reason }

@@ -1,4 +1,5 @@
-// Rule 6 over a whole sitting. The game never calls this, since it's here for its claim.
+// Rules 6 and 9 over whole sittings. The game never calls these, since they're here for their
+// claims.
 part of game
 
 // Returns true unless the actions start twice as many rounds as there are troubles, and still leave
@@ -18,4 +19,18 @@ pub fn every_trouble_comes_back(take game: Game, topic: Topic, actions: [Action]
   }
 
   rounds_started < limit or not game.round.is_over() and game.round.puzzle.topic() == topic
+}
+
+// Returns true if stopping now, and coming back by way of the record, is like pressing Enter.
+pub fn coming_back_changes_nothing(take game: Game, seed: Int) -> Bool {
+  require game.progress.rounds > 0
+  claim result
+
+  saved = Progress.from_record(game.progress.to_record()) else return false
+  back = Game.resume(seed, saved)
+  game.act(:next_round)
+  back.progress == game.progress
+    and back.coach.lessons_passed == game.coach.lessons_passed
+    and back.coach.troubles == game.coach.troubles
+    and back.coach.is_reviewing == game.coach.is_reviewing
 }
