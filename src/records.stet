@@ -52,6 +52,16 @@ pub fn load(name: Name) -> Progress? {
 // Replaces the record in one step, so a crash or a reader finds the old one or the new. The caller
 // has to hold the learner's lock.
 pub fn save(name: Name, progress: Progress) {
+  claim before io.Folder.save(_, file, _, _, _) {
+    file == file_name(name) and load(name) returned _
+  }
+
+  claim if succeeds {
+    any io.Folder.save(_, _, record, _, durable) returned _ {
+      record == progress.to_record().bytes and durable
+    }
+  }
+
   _ = load(name)  // A record isn't overwritten even if it went bad during the sitting.
   io.Folder.open_to_edit(folder).save(file_name(name), progress.to_record())
 }

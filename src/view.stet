@@ -6,6 +6,7 @@ import ./chart
 import ./game { Action, Game }
 import ./help
 import ./learner { Learner }
+import ./records
 import ./round { Round }
 import ./split { Split }
 import ./tick { Tick }
@@ -40,6 +41,17 @@ pub fn show(edit app: App) {
   claim if not old app.asks_to_quit { ui.quit never called }
   claim if old app.asks_to_quit {
     identical(app.game, old app.game) and app.shows_help == old app.shows_help
+  }
+
+  // A round that ends is saved, or else marked for the warning. Only this learner's record is
+  // saved.
+  claim app.learner?.name == (old app.learner)?.name
+  claim before records.save(name, _) { name == (old app.learner)?.name }
+  claim if app.game.progress == old app.game.progress {
+    records.save never called and app.learner == old app.learner
+  } else if app.learner is some(learner) {
+    learner.has_unsaved_rounds
+      != any records.save(_, saved) returned _ { saved == app.game.progress }
   }
 
   ui.with_size((columns, rows) => draw_screen(app, columns, rows))
