@@ -11,14 +11,16 @@ A terminal game for practicing fractions and decimals. Each round gives you a nu
      ╞═══════════♦══════════╡──────────────────────┼───────────────────────┼
     1/2                    2/3                                             1
 
-Each find is compared with the shortest route. Splits that go round in a circle show why some decimals repeat, and some rounds ask whether the target can be reached at all. Denominators that cause trouble come back for more practice. The game uses no files and no network.
+Each find is compared with the shortest route. Splits that go round in a circle show why some decimals repeat, and some rounds ask whether the target can be reached at all. Denominators that cause trouble come back for more practice. A learner who signs in goes on from where they stopped. The game uses no network, and no files outside its folder of records.
 
 **For teachers:** a lucky x counts as perfect. Saying that a target can't be reached needs no split first, since seeing it from the denominator is the skill. In lessons 5 and 9, which introduce the idea, x is always right. Lessons 7, 12 and 14 mix both answers.
 
 ## Running it
     stet build
     tmp/main
-    tmp/main --seed 3    # a class that uses one seed starts on the same targets
+    tmp/main --seed 3         # a class that uses one seed starts on the same targets
+    tmp/main --learner ana    # play with ana's record
+    tmp/main --report         # print each learner's progress, and what the class needs
 
 It's laid out for a UTF-8 terminal of at least 80 columns by 24 rows. In a smaller window, the top row asks you to enlarge it.
 
@@ -35,6 +37,21 @@ It's laid out for a UTF-8 terminal of at least 80 columns by 24 rows. In a small
 | q, then y | Quit, and print the denominators to practice. Any other key after q keeps playing |
 | Ctrl-C | Stop at once, and print the same summary |
 
+## Learners and their records
+A name is 1 to 12 letters (a to z) or digits, and capitals make no difference. There are no passwords. The instructions say "New learner" or "Welcome back", so a mistyped name shows at once, and quitting before a round is finished makes no record for it. Without `--learner`, nothing is saved.
+
+Each round is saved as it ends, in a folder `records` inside the one where the game is started. So **start every terminal, and the report, in the same folder,** under accounts that may all write there. Different learners can play at once, but each only on one terminal. The report can be run at any time:
+
+    ana, lesson 2 of 15. Rounds in all: 3. Perfect: 2. To practice: 4.
+    bo, lesson 1 of 15. Rounds in all: 1. Perfect: 0. To practice: 5.
+    cy, lesson 1 of 15. Rounds in all: 1. Perfect: 0. To practice: 5.
+    Class needs: 5 (2 learners), 4 (1 learner).
+
+- **To start ana afresh,** wait until she isn't playing, and then delete `records/ana.record`, or rename it to `ana.old` to keep it.
+- **If a record can't be read,** the game leaves it alone and won't sign that learner in. Put back a copy, or start them afresh.
+- **"Progress isn't being saved."** usually means a full disk. Make room before the learner quits, and nothing is lost. If it still can't save when they quit, it says so and exits with 1.
+- **"ana is already playing"** means that her game is still open somewhere, perhaps suspended by Ctrl-Z. One that was killed keeps nobody out. Leave the empty, hidden `.lock` files in `records` alone while anyone is playing.
+
 ## What's proved
 These hold for any moves, in any order and at any depth. The proofs start at the move that a key stands for, and end at the state of the game and the words of the verdict that are quoted below. They don't cover reading the keys or drawing the screen, and they're about calls that return: they don't rule out a panic.
 
@@ -46,8 +63,10 @@ These hold for any moves, in any order and at any depth. The proofs start at the
 - **The shortest route** uses only the splits on offer, it makes steps that fit the target exactly, and no such route is shorter. No find takes fewer splits. That you can follow it by panning is only tested.
 - **Perfect rounds.** A round is perfect just when it's won with no hint, no wrong call in a round that asks and, for a find, no spare split. The headline says "Perfect!" just for such a find, "Found it" just for a find, "by a shortest route" just for one with no spare split, and "Right!" just for a right call. The rest of the verdict, such as the number of spare splits, is only tested.
 - **Trouble.** A round that isn't perfect puts its topic on the practice list, and the topic leaves it just when two rounds in a row on it are perfect. While the list isn't empty, every other round is on the topic that has waited longest, so with n topics on the list, each comes up within 2n rounds.
-- **Lessons.** A sitting starts on the first lesson, with nothing on the practice list. Until the last is passed, new material comes from the current lesson, and just a perfect round on new material moves on to the next.
+- **Lessons.** A sitting with no record starts on the first lesson, with nothing on the practice list. Until the last is passed, new material comes from the current lesson, and just a perfect round on new material moves on to the next.
 - **Quitting.** The game doesn't quit unless it's already asking whether to, and while it asks, no key or resize changes the round, the score or the targets to come. Ctrl-C and signals stop it from outside, so they aren't covered. Showing the question, and which keys ask and answer it, are only tested.
+- **Coming back.** Whatever has been played, once a round is finished the text of its record reads back, and is never refused as impossible. A sitting that starts from it has the lesson, the practice list, the rounds owed and the turn that pressing Enter would have given. A round adds one to the rounds in all as it ends, and changes nothing in the progress before that. Getting that text from the right file at sign-in is only tested.
+- **Saving.** When a key ends a signed-in learner's round, the new progress has been written durably by the time that key has been handled, or else the sitting is marked as having unsaved rounds. During play, no record but that learner's is saved, and only after it's been read and found good or missing. Showing the warning, holding back the verdict until then, the last try on stopping and the lock are only tested.
 
 ## What's only tested
 For every puzzle in the lessons, which are all that can be dealt:
@@ -66,4 +85,8 @@ And otherwise:
 - The labels on the ticks, on generated routes of up to eight splits, and by examples beyond that.
 - What the advice says about earlier splits and about decimal places, on generated moves.
 - The questions, the rest of the advice, the rest of the drawing and the summary, by examples.
-- The built program plays a round on a real terminal, and zooms 3,000 splits deep.
+- A verdict that's seen with no warning is counted exactly once, on a simulated machine with kills, power cuts and a full or failing disk. The warning shows wherever the verdict does, in windows of many sizes.
+- Sittings and reports that race each other lose no round and add none, in simulated orders.
+- A record that's cut short at any byte is refused, by one example, and so are two dozen damaged or impossible ones. A record that's been changed into another plausible one is taken as it stands.
+- Names, the greeting, the learner's line, the refusals and the report, by examples.
+- The built program plays a round on a real terminal, and zooms 3,000 splits deep. It also refuses a second sitting, comes back after a real kill, and reports on 5,000 learners.
