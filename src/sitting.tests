@@ -383,6 +383,17 @@ test "a save on stopping leaves practice next, though its round had started" wit
   })
 }
 
+test "a learner comes back on a disk that's already full, and keeps their record" with scenarios {
+  scenarios.run(main.main, autostart: false, () => {
+    _ = play("--learner cy --seed 3", "\r5")
+    set_disk_fault(:full)
+    expect play("--learner cy", "\rh")[1] == cy_after_one
+    var sitting = Sitting("--learner cy")
+    expect sitting.press("\rs").contains(unsaved_warning)
+    expect_report(0, [cy_after_one, "Class needs: nothing."])
+  })
+}
+
 test "a verdict isn't shown while a slow disk is still saving its round" with scenarios {
   scenarios.run(main.main, autostart: false, () => {
     var sitting = Sitting("--learner cy --seed 3")
