@@ -1,7 +1,7 @@
 # Notes
 
 ## Open questions
-- Should a learner be let in when `records` can't be written at all, as on a disk that's already full at their first sign-in? For now they're refused with status 1 and the reason, since nothing could keep a second sitting out. They can still play without `--learner`.
+None.
 
 ## Rules that must always hold
 1. A find counts when a tick is exactly on my target, and never when it's only close, however far I zoom in.
@@ -15,6 +15,8 @@
 9. Stopping and coming back never changes my lesson, my practice list or whether practice is next.
 10. Once I've seen a round's verdict with no warning, that round is counted exactly once, however the game stops.
 11. Nobody else's sitting changes my record.
+12. With `--first`, the first target is the fraction that I gave, whatever the seed.
+13. Without `--first`, each seed gives the targets that it gave before there was such an option, and the same records are accepted and refused.
 
 ## Other rules
 - A route's length counts splits only. Panning and zooming out are free.
@@ -33,11 +35,19 @@
 - Each perfect round on new material moves on to the next of 15 lessons. After the last, they come at random, without end.
 - The same target, written with the same numerator and denominator, doesn't come twice running in a sitting, unless its topic has no other. A number may come twice running in another form, so 21/28 can be followed by 6/8.
 - A number that's too long for its place has its middle digits replaced by "…". That's so of a tick's stacked fraction, and of tenths, hundredths and so on while their point still shows. Any other label that doesn't fit is left out, so a wider view's ticks may have none.
+- A decimal that repeats a block of more than 22 digits has no room to be written out. The first 22 are shown, and the verdict gives the block's length, as in "(a block of 96 digits repeats forever)". No target in the lessons has so long a block.
 - On every screen, q asks "Quit? Press y to quit, or any other key to keep playing." The question covers the bottom of the screen, stays up through a resize, and can be read in full down to 40 by 10.
 - At the question, y or Y quits with status 0. Any other key but Ctrl-C, even Ctrl-Z, only takes the question away, and so does a paste. Elsewhere y does nothing.
 - Ctrl-C stops at once with status 130, also at the question.
 - Both ways of stopping print the summary after the terminal is put back, and it doesn't count a round in progress. A signal, such as a hangup, prints none.
 - With fewer than 80 columns or fewer than 24 rows, "Enlarge the window to 80 by 24." replaces the top row of every screen, and comes and goes as the window is resized. It stands out, and is cut only if the window is too narrow for it. Below it the game shows what fits, and every key works.
+
+## A first target that the teacher sets
+- `--first 7/12` sets the target of round 1. It's digits, a slash and digits, with 1 ≤ numerator < denominator ≤ 100, and any number of leading zeros, which are dropped. Anything else is refused with status 2, and so is `--first` with `--learner` or `--report`.
+- It's shown as it was written, so 6/8 stays 6/8.
+- If the splits can't reach it, as with 1/7, the round asks "Can you reach 1/7 (one seventh)?", and x wins. That keeps both rule 3 and rule 12. Any other is a plain "Find" round, even 7/14.
+- It stands in for the round from lesson 1, so a perfect one leads to lesson 2. Otherwise its topic goes on the practice list, even if no lesson has it, and lesson 1 is still to be passed.
+- Its practice is the same kind of round, on fractions in lowest terms. So trouble with 6/8 brings 1/4 or 3/4, and trouble with 2/14 asks about sevenths.
 
 ## Learners and their records
 - `--learner NAME` plays with that learner's record. A name is 1 to 12 letters (a to z) or digits, and is shown in lowercase, however it was typed. Any other is refused with status 2. Without `--learner`, play uses no files.
@@ -50,6 +60,7 @@
 - A bad record is one that's unreadable, cut short or impossible, or isn't a plain file. Impossible means that it has no rounds, counts that contradict each other or the practice list, or a topic that's listed twice or isn't from the lessons so far.
 - A bad record is never overwritten, and signing in is refused with status 1, naming the file. If it goes bad during a sitting, saving fails until it's removed.
 - A second sitting for one learner is refused with status 1 and "ana is already playing". That goes by a lock on the empty, hidden file `records/.NAME.lock`, which stays afterward and keeps nobody out once its game has ended or been killed.
+- When `records` can't be written at all, so that the lock can't be made, signing in is refused with status 1 and the reason.
 - Refusals go to standard error, before the screen opens.
 - `--report` prints each learner's line, sorted by name with digits first, and then "Class needs: 5 (2 learners), 4 (1 learner)." or "Class needs: nothing." A learner counts once for each denominator. Most learners come first, and then the smaller denominator. With no records it prints only "No learners yet."
 - In the report, a bad record gives "bo: the record can't be read.", counts for nothing and makes the status 1. Files that aren't named as records, such as `Ana.record`, are ignored. If `records` itself can't be read, that's said on standard error, with status 1.
