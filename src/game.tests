@@ -138,3 +138,36 @@ test "the summary counts this sitting alone, and lists all of the trouble" {
   expect game.summary() == "Rounds played: 1. Perfect rounds: 1. Denominators to practice: 4."
   expect game.progress.rounds == 3 and game.progress.clean_rounds == 2
 }
+
+// Returns the targets of these rounds, each finished perfectly or by giving up.
+fn targets_met(take game: Game, results: [Bool]) -> List<Text> {
+  var targets = List<Text>()
+  for is_clean in results {
+    targets.push(game.round.puzzle.in_figures())
+    game.finish(is_clean)
+    game.act(:next_round)
+  }
+
+  targets
+}
+
+// A teacher may have noted a seed down, so later versions have to go on dealing these.
+test "each seed gives the targets that it always has" {
+  results = List.filled_by(24, at => at % 7 != 2)
+  (seed, targets) = each(
+    (
+      3,
+      "3/5, 3/4, 4/9, 2/9, 11/12, 2/9, 1.3, 5/6, 2/12, 1/2, 3/6, 5/8, 3/6, 1 1/5, 13/14, 15/16, 5/3, 4/3, 19/8, 4/3, 19/22, 1.175, 5/12, 12/25",
+    ),
+    (
+      0,
+      "2/3, 1/4, 11/12, 5/12, 8/9, 11/12, 0.5, 3/9, 6/8, 1/8, 5/8, 1/2, 3/8, 3 3/4, 3/14, 17/18, 29/10, 11/10, 11/4, 13/10, 21/22, 0.345, 5/11, 41/45",
+    ),
+    (
+      -2027,
+      "1/2, 1/6, 7/12, 1/12, 7/8, 5/12, 0.75, 1/3, 4/24, 1/12, 7/12, 1/2, 1/12, 1 7/8, 5/14, 1/20, 19/10, 11/10, 3/2, 27/10, 1/22, 0.73, 5/12, 11/24",
+    ),
+  )
+
+  expect targets_met(Game(seed), results).join(", ") == targets
+}
