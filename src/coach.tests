@@ -1,5 +1,9 @@
-// Returns every puzzle that can ever be dealt.
-pub fn all_puzzles() -> List<Puzzle> { all_topics().flat_map(topic => topic.puzzles()) }
+import ./first_target { all_first_puzzles }
+
+// Returns every puzzle that can ever be played.
+pub fn all_puzzles() -> List<Puzzle> { lesson_puzzles() + all_first_puzzles() }
+
+pub fn lesson_puzzles() -> List<Puzzle> { all_topics().flat_map(topic => topic.puzzles()) }
 
 fn all_topics() -> List<Topic> {
   lessons.flat_map(lesson => lesson.denominators.map(denominator => Topic {
@@ -23,7 +27,7 @@ test "every topic in the lessons has puzzles" {
 test "rounds that ask whether a target can be reached have both answers" {
   kind = each(Kind.spot_any, Kind.spot_decimal)
   is_reachable = each(true, false)
-  expect all_puzzles()
+  expect lesson_puzzles()
     .any(puzzle => puzzle.kind == kind and (puzzle.shortest is not none) == is_reachable)
 }
 

@@ -1,6 +1,9 @@
 // Fractions as decimals, by long division.
 import ./fraction { Fraction }
 
+// The longest repeating block that the verdict has room to write out.
+const max_block_digits = 22
+
 // The digits after the point are `fixed`, and then `repeating` forever. Either may be empty.
 pub data Expansion { whole: Int, fixed: Text, repeating: Text }
 
@@ -21,11 +24,18 @@ pub fn expand(number: Fraction) -> Expansion {
   Expansion { whole, fixed: digits, repeating: "" }
 }
 
-// Repeating digits are written often enough to show the pattern.
+pub fn Expansion.has_long_block(self) -> Bool { @repeating.size > max_block_digits }
+
+// Repeating digits are written often enough to show the pattern, or else just the start of a long
+// block is.
 pub Expansion is Shown {
   fn text(self) -> Text {
     if @repeating.is_empty() {
       return if @fixed.is_empty() { "{@whole}" } else { "{@whole}.{@fixed}" }
+    }
+
+    if @has_long_block() {
+      return "{@whole}.{@fixed}{@repeating[..max_block_digits]}..."
     }
 
     "{@whole}.{@fixed}{@repeating.repeat(if @repeating.size == 1 { 3 } else { 2 })}..."
@@ -38,6 +48,7 @@ expect "{expand(Fraction(1, 3))}" == "0.333..."
 expect "{expand(Fraction(7, 12))}" == "0.58333..."
 expect "{expand(Fraction(1, 11))}" == "0.0909..."
 expect "{expand(Fraction(1, 7))}" == "0.142857142857..."
+expect "{expand(Fraction(1, 58))}" == "0.01724137931034482758620..."
 
 // 0.58333... is (583 - 58) / (1000 - 100).
 test "an expansion has the fraction's value" {

@@ -4,6 +4,15 @@ pub fn set_as(typed: Str) -> FirstTarget {
   FirstTarget.read(typed) else panic("{typed} is refused")
 }
 
+pub fn all_first_puzzles() -> List<Puzzle> {
+  var puzzles = List<Puzzle>()
+  for denominator in 2..=100 {
+    for numerator in 1..denominator { puzzles.push(set_as("{numerator}/{denominator}").puzzle) }
+  }
+
+  puzzles
+}
+
 test "a first target is kept as it's written, but for leading zeros" {
   zeros = "0".repeat(each(0, 1, 2, 50))
   for (numerator, denominator) in [(1, 2), (6, 8), (7, 12), (99, 100)] {

@@ -60,7 +60,7 @@ test "calling a target unreachable costs nothing in a round that doesn't ask" {
 
 test "a call is judged rightly on every puzzle, and a wrong one costs only if the round asks" {
   for puzzle in all_puzzles() {
-    // No denominator in the lessons has more than four of any factor.
+    // No denominator has more than six of any factor.
     finest_scale = if puzzle.kind == :spot_decimal { 10.pow(8) } else { 30.pow(8) }
     is_reachable = puzzle.target.numerator * finest_scale % puzzle.target.denominator == 0
     var game = game_with(Round(puzzle))

@@ -122,6 +122,8 @@ fn names(round: Round) -> Text {
   forms.push_unique("{expansion}")
   repeats = if expansion.repeating.is_empty() {
     ""
+  } else if expansion.has_long_block() {
+    " (a block of {expansion.repeating.size} digits repeats forever)"
   } else {
     " (the {expansion.repeating} repeats forever)"
   }

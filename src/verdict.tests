@@ -63,6 +63,26 @@ test "giving up on a target that's out of reach isn't called right" {
   expect told(:spot_any, 1, 7, "s")[0] == "No tick can ever land on 1/7 with these splits."
 }
 
+test "a repeating block is written out if there's room, and otherwise its length is given" {
+  expect told(:spot_any, 1, 23, "x")[2]
+    == "Same point: 1/23 = 0.04347826086956521739130434782608695652173913... (the 0434782608695652173913 repeats forever)"
+  expect told(:spot_any, 1, 97, "x")[2]
+    == "Same point: 1/97 = 0.0103092783505154639175... (a block of 96 digits repeats forever)"
+}
+
+// Returns how many steps of long division bring a remainder back, once it's well under way.
+fn block_length(top: Int, bottom: Int) -> Int {
+  var start = top
+  for _ in 0..bottom { start = start * 10 % bottom }
+  var left = start
+  for steps in 1..bottom {
+    left = left * 10 % bottom
+    if left == start { return steps }
+  }
+
+  panic("there are only so many remainders")
+}
+
 // Returns the whole part and the first places, by long division.
 fn divided_out(top: Int, bottom: Int, places: Int) -> Text {
   var digits = "{top / bottom}.", left = top % bottom
@@ -80,7 +100,14 @@ test "every form that's called the same point is the target, in every puzzle" {
     row = told(puzzle.kind, top, bottom, "s").last() else panic("the round is over")
     for form in row.trim_prefix("Same point: ").cut_text(" (").0.split_text(" = ") {
       if form.strip_suffix("...") is some(start) {
-        digits = start + between(row, "(the ", " repeats forever)").repeat(bottom)
+        length = block_length(top, bottom)
+        digits = if length > 22 {
+          expect row.ends_with("... (a block of {length} digits repeats forever)")
+          "{start}"
+        } else {
+          start + between(row, "(the ", " repeats forever)").repeat(bottom)
+        }
+
         expect digits == divided_out(top, bottom, digits.size - "{top / bottom}.".size)
       } else {
         expect read_figures(form).equals(top, bottom)

@@ -1,4 +1,5 @@
 import ./coach { all_puzzles }
+import ./first_target { set_as }
 import ./game { game_after, game_with }
 import ./name { named }
 import ./puzzle { Kind, Puzzle }
@@ -169,6 +170,29 @@ test "the longest messages fit on 80 columns by 24 rows" {
   expect wandering.contains("and 100 taken back") and is_message_whole(wandering)
   circling = hunt(:spot_any, 1, 14, "00>>>>>>>0>0>>>>0>>0>>>>>>>>0")
   expect circling.contains("You've been here before") and is_message_whole(circling)
+}
+
+test "the advice fits as tens go round, whatever the denominator" {
+  for denominator in 3..=100 {
+    // The largest numerator is written the widest.
+    var moves = "", left = denominator - 1, seen = List<Int>()
+    while left != 0 and not seen.has(left) {
+      seen.push(left)
+      moves.add("0" + ">".repeat(left * 10 / denominator))
+      left = left * 10 % denominator
+    }
+
+    if left == 0 { continue }
+    first = set_as("{denominator - 1}/{denominator}").puzzle
+    var app = App {
+      game: game_with(played(first.kind, denominator - 1, denominator, moves)),
+      shows_help: false,
+    }
+
+    screen = screen_after(edit app, "")
+    expect screen.contains("ends.") and is_message_whole(screen)
+    expect is_message_whole(screen_after(edit app, "h"))
+  }
 }
 
 type Keystroke = Int where 0 <= it < 16
