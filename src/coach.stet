@@ -65,6 +65,11 @@ pub fn Coach.resume(seed: Int, progress: Progress) -> Coach {
   }
 }
 
+// Returns the coach as if it had just dealt this target from the first lesson.
+pub fn Coach.starting_on(seed: Int, target: Fraction) -> Coach {
+  Coach { rng: random.new(seed), last_target: target }
+}
+
 pub spec fn Coach.is_troubled_by(self, topic: Topic) -> Bool {
   any trouble in @troubles { trouble.topic == topic }
 }

@@ -2,6 +2,7 @@
 part proofs/game
 
 import ./coach { Coach, denominators_of, is_taught_by }
+import ./first_target { FirstTarget }
 import ./line { Direction }
 import ./progress { Progress }
 import ./puzzle { Topic }
@@ -28,6 +29,9 @@ pub type Game {
   pub readonly rounds_played: Size = 0,
   pub readonly clean_rounds: Size = 0,
   pub readonly progress: Progress,  // Unlike the counts above, this includes earlier sittings.
+  // A teacher set the first target. Its topic needn't be in the lessons, so no record may hold this
+  // sitting's progress.
+  pub readonly is_for_class: Bool = false,
 }
   claim @round.is_over()
     or not @coach.is_reviewing
@@ -37,17 +41,29 @@ pub type Game {
   claim @coach.is_reviewing
     == if @round.is_over() { @progress.was_reviewing } else { @progress.is_review_next() }
   // No play leads to a record that would be refused as impossible.
-  claim @progress.is_possible()
-  claim @round.is_over() or is_taught_by(@round.puzzle.topic(), @coach.lessons_passed)
+  claim @is_for_class or @progress.is_possible()
+  claim @is_for_class
+    or @round.is_over()
+    or is_taught_by(@round.puzzle.topic(), @coach.lessons_passed)
 
 pub fn Game.new(seed: Int) -> Game {
   // A sitting starts with a clean record, and a fresh round from the first lesson.
   claim result.rounds_played == 0 and result.clean_rounds == 0
   claim result.coach.lessons_passed == 0 and result.coach.troubles.is_empty()
   claim not result.coach.is_reviewing and result.coach.is_in_lesson(result.round.puzzle.topic())
-  claim result.round == Round(result.round.puzzle)
+  claim result.round == Round(result.round.puzzle) and not result.is_for_class
 
   Game.resume(seed, Progress())
+}
+
+// Starts a sitting whose first round stands in for the one from the first lesson.
+pub fn Game.starting_on(seed: Int, first: FirstTarget) -> Game {
+  Game {
+    coach: Coach.starting_on(seed, first.puzzle.target),
+    round: Round(first.puzzle),
+    progress: Progress(),
+    is_for_class: true,
+  }
 }
 
 // Starts a sitting as if the player had just gone on from their last finished round.
@@ -61,7 +77,7 @@ pub fn Game.resume(seed: Int, take progress: Progress) -> Game {
     result.coach.is_in_lesson(result.round.puzzle.topic())
   }
 
-  claim result.round == Round(result.round.puzzle)
+  claim result.round == Round(result.round.puzzle) and not result.is_for_class
 
   var coach = Coach.resume(seed, progress)
   round = Round(coach.deal())
@@ -184,6 +200,8 @@ pub fn Game.act(edit self, action: Action) {
     }
   }
 
+  claim @is_for_class == old @is_for_class
+
   @notice = none
   if @round.is_over() {
     if action is :next_round { @round = Round(@coach.deal()) }
@@ -216,11 +234,12 @@ pub fn Game.act(edit self, action: Action) {
 }
 
 fn record_round(edit coach: Coach, edit progress: Progress, topic: Topic, was_clean: Bool) {
-  proved require progress.is_possible() and is_taught_by(topic, coach.lessons_passed)
   proved require progress.lessons_passed == coach.lessons_passed
     and progress.troubles == coach.troubles
   proved require not coach.is_reviewing or coach.is_troubled_by(topic)
-  claim progress.is_possible()
+  claim if (old progress).is_possible() and is_taught_by(topic, (old coach).lessons_passed) {
+    progress.is_possible()
+  }
 
   coach.record(topic, was_clean)
   progress = Progress {

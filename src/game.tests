@@ -1,4 +1,5 @@
 import ./coach { all_puzzles }
+import ./first_target { all_first_puzzles, set_as }
 import ./round { played }
 
 pub fn game_with(take round: Round) -> Game { Game { ..Game(1), round } }
@@ -170,4 +171,32 @@ test "each seed gives the targets that it always has" {
   )
 
   expect targets_met(Game(seed), results).join(", ") == targets
+}
+
+test "any first target is practiced until it's settled, beside the first lessons" {
+  for first in all_first_puzzles() {
+    // One target for each denominator, and one that isn't in lowest terms.
+    if first.target.numerator > 2 { continue }
+    var game = Game.starting_on(1, set_as("{first.target}"))
+    game.finish(false)
+    for lessons_passed in 0..2 {
+      game.act(:next_round)
+      expect game.coach.is_reviewing and game.round.puzzle.topic() == first.topic()
+      game.finish(true)
+      game.act(:next_round)
+      expect not game.coach.is_reviewing and game.coach.lessons_passed == lessons_passed
+      game.finish(true)
+      if game.coach.troubles.is_empty() { break }
+    }
+
+    expect game.coach.troubles.is_empty()
+  }
+}
+
+test "the teacher's fraction comes first whatever the seed, and not twice running" (
+  seed: Int,
+  is_clean: Bool,
+) {
+  targets = targets_met(Game.starting_on(seed, set_as("3/4")), [is_clean, true])
+  expect targets[0] == "3/4" and targets[1] != "3/4"
 }

@@ -8,6 +8,7 @@ import system
 import terminal
 import unix
 import extra/term_ui as ui
+import ./first_target { FirstTarget }
 import ./game { Game }
 import ./learner { Learner }
 import ./name { Name }
@@ -18,12 +19,15 @@ import ./view { App }
 
 // A game of finding fractions and decimals on a number line.
 data Options {
-  seed: Int?,      // start everyone who uses this number on the same targets
-  learner: Name?,  // play with this learner's record
-  report: Bool,    // print each learner's progress, and what the class needs
-} where not report or seed is none and learner is none, "--report takes no --learner or --seed"
+  seed: Int?,           // start everyone who uses this number on the same targets
+  first: FirstTarget?,  // make this fraction, such as 7/12, the target of round 1
+  learner: Name?,       // play with this learner's record
+  report: Bool,         // print each learner's progress, and what the class needs
+}
+  where not report or seed is none and learner is none, "--report takes no --learner or --seed",
+    first is none or learner is none and not report, "--first takes no --learner or --report"
 
-Options is cli.Cli { learner as "--learner NAME" }
+Options is cli.Cli { first as "--first FRACTION", learner as "--learner NAME" }
 
 // How long the program has to finish after a signal such as SIGTERM.
 const time_to_stop = 5s
@@ -55,6 +59,9 @@ fn print_summary(app: App) {
 }
 
 fn play(take app: App) -> u8 {
+  // A target that a teacher set has no place in anyone's record.
+  proved require app.learner is none or not app.game.is_for_class
+
   (ending, received) = run_on_screen(edit app) catch e {
     save_on_stopping(edit app)
     return io.report(1, "expedition: can't use the terminal: {e}")
@@ -100,7 +107,9 @@ fn print_report() -> u8 {
 fn run(options: Options) -> u8 {
   if options.report { return print_report() }
   seed = options.seed else Random.below(Int.max_value())
-  if options.learner is some(name) { play_as(name, seed) } else { play(App { game: Game(seed) }) }
+  if options.learner is some(name) { return play_as(name, seed) }
+  game = if options.first is some(first) { Game.starting_on(seed, first) } else { Game(seed) }
+  play(App { game })
 }
 
 fn main() -> u8 {
