@@ -1,6 +1,7 @@
 // A fraction that a teacher sets as the target of round 1.
 import ./fraction { Fraction }
 import ./puzzle { Puzzle }
+import ./route { can_be_reached }
 
 const max_denominator = 100
 
@@ -20,6 +21,14 @@ pub FirstTarget is FromText {
 }
 
 pub fn FirstTarget.of(numerator: Int, denominator: Int) -> FirstTarget? {
+  // Every fraction in range is taken as it's written, even one that's out of reach.
+  claim (result is not none) == (1 <= numerator < denominator <= 100)
+  claim if result is some(first) {
+    first.puzzle.target == Fraction(numerator, denominator)
+      and first.puzzle.kind
+        == if can_be_reached(first.puzzle.target, :every_split) { :simple } else { :spot_any }
+  }
+
   if not 1 <= numerator < denominator <= max_denominator { return none }
   target = Fraction(numerator, denominator)
 

@@ -58,6 +58,10 @@ pub fn Game.new(seed: Int) -> Game {
 
 // Starts a sitting whose first round stands in for the one from the first lesson.
 pub fn Game.starting_on(seed: Int, first: FirstTarget) -> Game {
+  claim result.round == Round(first.puzzle)
+  claim result.rounds_played == 0 and result.clean_rounds == 0 and not result.coach.is_reviewing
+  claim result.coach.lessons_passed == 0 and result.coach.troubles.is_empty()
+
   Game {
     coach: Coach.starting_on(seed, first.puzzle.target),
     round: Round(first.puzzle),

@@ -105,6 +105,15 @@ fn print_report() -> u8 {
 }
 
 fn run(options: Options) -> u8 {
+  // Whatever the seed, play starts on the teacher's fraction, and nobody is signed in.
+  claim before play(app) {
+    if options.first is some(first) {
+      app.game.round.puzzle == first.puzzle and app.learner is none
+    } else {
+      not app.game.is_for_class
+    }
+  }
+
   if options.report { return print_report() }
   seed = options.seed else Random.below(Int.max_value())
   if options.learner is some(name) { return play_as(name, seed) }
