@@ -19,6 +19,7 @@ Each find is compared with the shortest route. Splits that go round in a circle 
     stet build
     tmp/main
     tmp/main --seed 3         # a class that uses one seed starts on the same targets
+    tmp/main --first 7/12     # make 7/12 the target of round 1
     tmp/main --learner ana    # play with ana's record
     tmp/main --report         # print each learner's progress, and what the class needs
 
@@ -36,6 +37,18 @@ It's laid out for a UTF-8 terminal of at least 80 columns by 24 rows. In a small
 | ? | See the instructions |
 | q, then y | Quit, and print the denominators to practice. Any other key after q keeps playing |
 | Ctrl-C | Stop at once, and print the same summary |
+
+## Setting the first target
+To have the class hunt for the fraction that you've just worked on the board, start each terminal with it:
+
+    tmp/main --first 7/12             # Find 7/12 (seven twelfths).
+    tmp/main --first 6/8 --seed 3     # Find 6/8 (six eighths). The seed chooses the later targets.
+
+Write digits, a slash and digits, with no spaces. The fraction has to be above 0 and below 1, with a denominator of at most 100. It needn't be in lowest terms, and it's shown as you wrote it.
+
+- **Only round 1 is set.** It stands in for lesson 1, so a perfect round leads to lesson 2. Otherwise its denominator comes back for practice, and lesson 1 is still to be passed.
+- **If the splits can't reach it,** as with 1/7, the round asks "Can you reach 1/7 (one seventh)?", and x is the right answer. A first target that can be reached always says "Find".
+- **Nothing is saved.** It's for work with the whole class, so it's refused with `--learner` or `--report`.
 
 ## Learners and their records
 A name is 1 to 12 letters (a to z) or digits, and capitals make no difference. There are no passwords. The instructions say "New learner" or "Welcome back", so a mistyped name shows at once, and quitting before a round is finished makes no record for it. Without `--learner`, nothing is saved.
@@ -63,23 +76,27 @@ These hold for any moves, in any order and at any depth. The proofs start at the
 - **The shortest route** uses only the splits on offer, it makes steps that fit the target exactly, and no such route is shorter. No find takes fewer splits. That you can follow it by panning is only tested.
 - **Perfect rounds.** A round is perfect just when it's won with no hint, no wrong call in a round that asks and, for a find, no spare split. The headline says "Perfect!" just for such a find, "Found it" just for a find, "by a shortest route" just for one with no spare split, and "Right!" just for a right call. The rest of the verdict, such as the number of spare splits, is only tested.
 - **Trouble.** A round that isn't perfect puts its topic on the practice list, and the topic leaves it just when two rounds in a row on it are perfect. While the list isn't empty, every other round is on the topic that has waited longest, so with n topics on the list, each comes up within 2n rounds.
-- **Lessons.** A sitting with no record starts on the first lesson, with nothing on the practice list. Until the last is passed, new material comes from the current lesson, and just a perfect round on new material moves on to the next.
+- **The first target.** With `--first`, play starts on that fraction whatever the seed, and with nobody signed in. Just the fractions above 0 and below 1 with a denominator of at most 100 are taken, with their numerator and denominator unchanged, and the round asks whether one can be reached just when it can't. Reading the two numbers from the command line is only tested.
+- **Lessons.** A sitting with no record starts on the first lesson, with nothing on the practice list. Until the last is passed, new material comes from the current lesson, apart from a first target that's been set, and just a perfect round on new material moves on to the next.
 - **Quitting.** The game doesn't quit unless it's already asking whether to, and while it asks, no key or resize changes the round, the score or the targets to come. Ctrl-C and signals stop it from outside, so they aren't covered. Showing the question, and which keys ask and answer it, are only tested.
-- **Coming back.** Whatever has been played, once a round is finished the text of its record reads back, and is never refused as impossible. A sitting that starts from it has the lesson, the practice list, the rounds owed and the turn that pressing Enter would have given. A round adds one to the rounds in all as it ends, and changes nothing in the progress before that. Getting that text from the right file at sign-in is only tested.
+- **Coming back.** Whatever has been played without `--first`, once a round is finished the text of its record reads back, and is never refused as impossible. A sitting that starts from it has the lesson, the practice list, the rounds owed and the turn that pressing Enter would have given. A round adds one to the rounds in all as it ends, and changes nothing in the progress before that. Getting that text from the right file at sign-in is only tested.
 - **Saving.** When a key ends a signed-in learner's round, the new progress has been written durably by the time that key has been handled, or else the sitting is marked as having unsaved rounds. During play, no record but that learner's is saved, and only after it's been read and found good or missing. Showing the warning, holding back the verdict until then, the last try on stopping and the lock are only tested.
 
 ## What's only tested
-For every puzzle in the lessons, which are all that can be dealt:
+For every puzzle in the lessons and all 4,950 first targets, which between them include all that can be dealt:
 - The figures and the words on the screen both name the target, and so does each form that the verdict calls the same point. The reason that it gives for the route, or for there being none, is true.
+- The verdict after giving up fits in 80 by 24. A repeating block of more than 22 digits, as in 1/97, is cut short and has its length given.
 - A player who reads only the screen wins by the route that it shows, and the ♦ ends on a tick that's labeled with the target. Giving up shows the same tick.
 - Following the hints takes a shortest route, and splits into 10 come full circle just when the decimal repeats.
 
 And otherwise:
-- Every topic in the lessons has puzzles. Dealing would panic on one that had none.
+- Every topic in the lessons has puzzles, and so does that of any first target. Dealing would panic on one that had none.
 - Each key makes the move that's listed above, and no other printable key or control code changes the game.
 - On each kind of screen, for every ASCII key and some others: just q asks about quitting, just Ctrl-C ends a sitting by itself, and any answer but y or Ctrl-C puts the screen back as it was.
 - Resizing leaves the round, the score and the next targets alone, on generated sittings.
 - The warning about a small window, the exit statuses and the summary after Ctrl-C, by examples.
+- Three seeds give the same 24 targets as they did before `--first` was added.
+- The refusals of `--first`, and that a seed repeats the targets after it, by examples.
 - Thirty sittings with no seed don't all start on the same target.
 - A pan or a zoom out reaches the line. Where it then leaves the selection is proved.
 - The labels on the ticks, on generated routes of up to eight splits, and by examples beyond that.

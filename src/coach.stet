@@ -106,7 +106,7 @@ pub fn Coach.deal(edit self) -> Puzzle {
   // The same target doesn't come twice running, unless its topic has no other.
   var choices = topic.puzzles()
   if choices.size > 1 { choices.retain(choice => choice.target != @last_target) }
-  chosen = @rng.choice(choices) else panic("every topic in the lessons has puzzles")
+  chosen = @rng.choice(choices) else panic("every topic that comes up has puzzles")
   @last_target = chosen.target
   chosen
 }
