@@ -66,21 +66,27 @@ Each round is saved as it ends, in a folder `records` inside the one where the g
 - **"ana is already playing"** means that her game is still open somewhere, perhaps suspended by Ctrl-Z. One that was killed keeps nobody out. Leave the empty, hidden `.lock` files in `records` alone while anyone is playing.
 
 ## What's proved
-These hold for any moves, in any order and at any depth. The proofs start at the move that a key stands for, and end at the state of the game and the words of the verdict that are quoted below. They don't cover reading the keys or drawing the screen, and they're about calls that return: they don't rule out a panic.
+These hold for any moves, in any order and at any depth. They're about the state of the game, and the words of the verdict that are quoted below. Reading the keys and the command line, and drawing the screen, are only tested. The proofs don't rule out a panic.
 
 - **Finds.** Unless you give up, the target is found just when a tick in view is exactly on it. Only a split can find it, and every split that's made counts, even if it's taken back.
 - **Splits on offer.** A round that asks whether a fraction ends as a decimal takes only splits into 10. Any other round takes all four.
-- **Equal numbers.** Equivalent fractions fall on the same tick, or between the same two ticks. How a target is written on the screen is only tested.
+- **Equal numbers.** Equivalent fractions fall on the same tick, or between the same two ticks.
 - **Fair targets.** No target is a whole number, and none is out of reach unless the round asks about that. Each is checked as it's made, by the proved route finder.
-- **Calls.** In any round, saying that the target can't be reached wins just when no route reaches it. Otherwise the hunt goes on, and the game has the reply that it can be reached. Showing that reply is only tested.
+- **Calls.** In any round, saying that the target can't be reached (a call) wins just when no route reaches it. Otherwise the hunt goes on.
 - **The shortest route** uses only the splits on offer, it makes steps that fit the target exactly, and no such route is shorter. No find takes fewer splits. That you can follow it by panning is only tested.
 - **Perfect rounds.** A round is perfect just when it's won with no hint, no wrong call in a round that asks and, for a find, no spare split. The headline says "Perfect!" just for such a find, "Found it" just for a find, "by a shortest route" just for one with no spare split, and "Right!" just for a right call. The rest of the verdict, such as the number of spare splits, is only tested.
-- **Trouble.** A round that isn't perfect puts its topic on the practice list, and the topic leaves it just when two rounds in a row on it are perfect. While the list isn't empty, every other round is on the topic that has waited longest, so with n topics on the list, each comes up within 2n rounds.
-- **The first target.** With `--first`, play starts on that fraction whatever the seed, and with nobody signed in. Just the fractions above 0 and below 1 with a denominator of at most 100 are taken, with their numerator and denominator unchanged, and the round asks whether one can be reached just when it can't. Reading the two numbers from the command line is only tested.
-- **Lessons.** A sitting with no record starts on the first lesson, with nothing on the practice list. Until the last is passed, new material comes from the current lesson, apart from a first target that's been set, and just a perfect round on new material moves on to the next.
-- **Quitting.** The game doesn't quit unless it's already asking whether to, and while it asks, no key or resize changes the round, the score or the targets to come. Ctrl-C and signals stop it from outside, so they aren't covered. Showing the question, and which keys ask and answer it, are only tested.
-- **Coming back.** Whatever has been played without `--first`, once a round is finished the text of its record reads back, and is never refused as impossible. A sitting that starts from it has the lesson, the practice list, the rounds owed and the turn that pressing Enter would have given. A round adds one to the rounds in all as it ends, and changes nothing in the progress before that. Getting that text from the right file at sign-in is only tested.
-- **Saving.** When a key ends a signed-in learner's round, the new progress has been written durably by the time that key has been handled, or else the sitting is marked as having unsaved rounds. During play, no record but that learner's is saved, and only after it's been read and found good or missing. Showing the warning, holding back the verdict until then, the last try on stopping and the lock are only tested.
+- **Trouble.** A topic is a kind of round and a denominator in lowest terms. A round that isn't perfect puts its topic on the practice list, and the topic leaves it just when two rounds in a row on it are perfect. While the list isn't empty, every other round is on the topic that has waited longest, so with n topics on the list, each comes up within 2n rounds.
+- **The first target.** `--first` takes just the fractions above 0 and below 1 with a denominator of at most 100. Play starts on that fraction, unsimplified, whatever the seed, and with nobody signed in. The round asks whether it can be reached only if it can't.
+- **Lessons.** A new game starts on the first lesson, with nothing on the practice list. Until the last lesson is passed, each round that isn't practice or set by `--first` comes from the current lesson. You pass a lesson just when a round that isn't practice is perfect.
+- **Quitting.** The game doesn't quit unless it's already asking whether to, and while it asks, no key or resize changes the round, the score or the targets to come. Ctrl-C and signals stop it from outside, so they aren't covered.
+- **Coming back.** Any record that the game writes reads back unchanged. A sitting that starts from it has the same lesson and practice list, and starts with practice just when pressing Enter would have. A round is counted once, as it ends, and an unfinished one changes nothing in the record.
+- **Saving.** When a signed-in learner finishes a round, either their progress is safely on disk before the next key is handled, or the game notes that it's unsaved. During play, it saves under no other learner's name.
+
+The rest of keeping records is only tested:
+- Each name has a file of its own, and signing in starts from what's in it.
+- A bad record is noticed, and never overwritten. It's proved that the file is checked before each save, but not that the check tells a bad record from a missing one.
+- Saving succeeds on a working disk. The verdict waits for it, and a failure brings the warning and a last try on stopping.
+- The lock keeps out a second sitting, and the report matches the records.
 
 ## What's only tested
 For every puzzle in the lessons and all 4,950 first targets, which between them include all that can be dealt:
