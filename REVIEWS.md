@@ -33,3 +33,31 @@ README.md or NOTES.md names or allows each of these, but each could hurt someone
 
 ### What's called proved
 README.md said more than the claims about records do. In a scratch copy I made four slips at once, and `stet prove` still passed: a damaged record is taken for a missing one, names with the same first letter share a file, signing in ignores the record, and every save after the first round fails. The program has none of these faults. README.md now says that those jobs are only tested.
+
+## 2027-01-07, a second review, of f12340f
+One small bug, which takes a record edited by hand. The code hasn't changed since the first review, so its two bugs and six questions still stand.
+
+### What I tried
+All of it was on the built program, in a real terminal, and where the first review didn't look.
+- **The drawing and the advice,** against an independent model, on 21,100 screens from 800 rounds, in three window sizes. It checked each tick's label and each ♦ in every view, when the ♦ shows, the hints, the way back, the circles and the verdict's equal forms. Nothing was wrong, and no message was cut.
+- **A failing disk.** I injected errors into syncing, renaming, locking and listing, killed the game just before a save's rename, and stopped it during a slow save. I also tried limits on file size and open files, nine settings of file modes, and removing `records` during play. No round was lost without a warning.
+- **Job control.** Ctrl-Z from a launcher script and with no shell, a resize while suspended, and starting in the background. An unsaved round was still saved when the suspended game was killed by `kill`, or its shell or terminal was closed.
+- **Input.** Other terminals' key codes and replies, 50 rounds typed ahead, a 5 MB paste, repeated options, redirected input and output, and the report piped into the game.
+- **Records** with a byte order mark, line ends, repeated fields, 2 GB of zeros, and counts that no play gives.
+
+I saw four oddities that I don't count, since a class is unlikely to meet them:
+- A key code that arrives in two parts, 80 ms apart, is read as letters, so F4 gives up the round. At 30 ms it's read properly.
+- If a terminal starts a paste and never ends it, no key works, even Ctrl-C.
+- After 0 was held down for six minutes, Ctrl-C took 11 seconds at 200 by 50. At 80 by 24 it was at once.
+- With a record edited to have 2^56 rounds, ending a round gives "A bug stopped the last change."
+
+### Bug
+**A record whose counts contradict its empty practice list is accepted.**
+- Input: in an empty folder, play `--learner ana --seed 3` with Enter, 5, Enter, 2, →, 2, Enter, s, q, y. Delete what's between the square brackets in `records/ana.record`, which leaves `{"rounds":3,"clean_rounds":2,"lessons_passed":2,"troubles":[],"was_reviewing":false}`. Run `--report`, and sign in.
+- Right answer: "ana: the record can't be read." with status 1, and sign-in refused. NOTES.md calls a record impossible if its counts contradict the practice list. Here one round went badly, and both of the others passed lessons. So there was no practice, and that round's topic must still be listed.
+- What it did: printed "ana, lesson 3 of 15. Rounds in all: 3. Perfect: 2." and "Class needs: nothing.", with status 0, and signed her in. Her trouble with ninths was gone. It also accepts 16 rounds with 15 perfect, 15 lessons passed and an empty list.
+- Rule 13 of NOTES.md says that the same records go on being accepted. So the owner has to choose between that and NOTES.md's meaning of "impossible".
+
+### For the owner to decide
+- **Should a returning learner be let in when nothing can be saved?** The ticket says that signing in is refused "when `records` can't be written at all", and NOTES.md adds "so that the lock can't be made". After `chmod 555 records`, a new learner was refused, but ana, whose lock was already there, got "Welcome back, ana." The warning came only after her first round, and that round was lost when she quit, with a message and status 1. It's the same if just her record is read-only, as a copy that's put back may be. README.md points only to a full disk.
+- **Should a right call say when it wasn't perfect?** With `--first 1/7`, x and h, x get the same verdict, word for word. But the second isn't perfect, and puts sevenths on the practice list. A find after a hint says "with some help".
