@@ -1,4 +1,5 @@
 // Whole sittings of the real main on a simulated machine, reading the screen between keys.
+import io
 import tasks
 import extra/tui
 import server/scenarios {
@@ -544,6 +545,72 @@ test "sittings and reports that race each other lose no round, and add none" wit
     sittings = exit_codes[..3].count(code => code == 0)
     expect sittings >= 1 and exit_codes[..3].count(code => code == 1) == 3 - sittings
     expect exit_codes[3] == 0 and rounds_reported("ana") == sittings and rounds_reported("bo") == 1
+  })
+}
+
+// As `cp -r records copy; rm -r records; mv copy records` does, this leaves the locks behind.
+fn replace_folder_with_copy() {
+  main_host().run_function(() => {
+    files = io.list_names("records").map(file => (file, io.read("records/{file}")))
+    io.remove_tree("records")
+    io.make_folders("records")
+    for (file, contents) in files { io.save("records/{file}", contents) }
+  })
+}
+
+const sign_in = "--learner ana --seed 3"
+
+const record_changed =
+  "expedition: ana's progress wasn't saved: records/ana.record changed during the sitting\n"
+
+fn ana_record() -> Text? { read_file("records/ana.record") }
+
+test "a sitting that has lost its lock doesn't save over a second one's rounds" with scenarios {
+  scenarios.run(main.main, autostart: false, () => {
+    var first = Sitting(sign_in)
+    _ = first.press("\rs\r")
+    replace_folder_with_copy()
+    _ = play(sign_in, "\rs\rs\rs")
+    report: List<Text> = [
+      "ana, lesson 1 of 15. Rounds in all: 4. Perfect: 0. To practice: 3, 5.",
+      "Class needs: 3 (1 learner), 5 (1 learner).",
+    ]
+
+    expect_report(0, report)
+    verdict = first.press("s")
+    expect verdict.contains("Here it is.") and verdict.contains(unsaved_warning)
+    _ = first.press("qy")
+    expect first.process.exit_code() == 1 and first.process.stderr() == record_changed
+    expect_report(0, report)
+  })
+}
+
+test "a record that's put back during a sitting is left alone, until it's deleted" with scenarios {
+  scenarios.run(main.main, autostart: false, () => {
+    _ = play(sign_in, "\rs".repeat(6))
+    kept = ana_record() else panic("it wasn't saved")
+    remove_file("records/ana.record")
+    var sitting = Sitting(sign_in)
+    _ = sitting.press("\rs\r")
+    write_file("records/ana.record", kept)
+    expect sitting.press("s").contains(unsaved_warning) and ana_record() == kept
+
+    remove_file("records/ana.record")
+    expect not sitting.press("\rs").contains(unsaved_warning) and rounds_reported("ana") == 3
+  })
+}
+
+test "a copy of the record with the same contents is saved over" with scenarios {
+  scenarios.run(main.main, autostart: false, () => {
+    var sitting = Sitting(sign_in)
+    _ = sitting.press("\r5\r")
+    replace_folder_with_copy()
+    expect not sitting.press("s").contains(unsaved_warning)
+    _ = sitting.quit("")
+    expect_report(0, [
+      "ana, lesson 2 of 15. Rounds in all: 2. Perfect: 1. To practice: 4.",
+      "Class needs: 4 (1 learner).",
+    ])
   })
 }
 
