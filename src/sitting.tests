@@ -614,6 +614,123 @@ test "a copy of the record with the same contents is saved over" with scenarios 
   })
 }
 
+// One of ana's sittings, and what the file held when it began or last saved.
+type Watched { sitting: Sitting, own_record: Text?, rounds_in_all: Int, is_behind: Bool = false }
+
+// Signs her in, whoever else is playing.
+fn Watched.new() -> Watched {
+  remove_file("records/.ana.lock")
+  Watched {
+    sitting: Sitting(sign_in),
+    own_record: ana_record(),
+    rounds_in_all: rounds_reported("ana"),
+  }
+}
+
+fn Watched.may_save(self) -> Bool { ana_record() is none or ana_record() == @own_record }
+
+fn Watched.play_round(edit self, has_room: Bool) {
+  before = ana_record()
+  @is_behind = not (has_room and @may_save())
+  @rounds_in_all += 1
+  if not has_room { set_disk_fault(:full, optional: true) }
+  expect @sitting.press("\rs").contains(unsaved_warning) == @is_behind
+  set_disk_fault(:ok)
+  if @is_behind {
+    expect ana_record() == before
+  } else {
+    expect rounds_reported("ana") == @rounds_in_all
+    @own_record = ana_record()
+  }
+}
+
+fn Watched.quit(edit self) {
+  (before, may_save) = (ana_record(), @may_save())
+  _ = @sitting.press("qy")
+  process = @sitting.process
+  expect (process.exit_code() else -1, process.stderr())
+    == if @is_behind and not may_save { (1, record_changed) } else { (0, "") }
+  if @is_behind and may_save {
+    expect rounds_reported("ana") == @rounds_in_all
+  } else {
+    expect ana_record() == before
+  }
+}
+
+type Seat = Int where 0 <= it < 2
+
+type Event =
+  | round(Seat)
+  | round_on_full_disk(Seat)
+  | sign_in_afresh(Seat)
+  | keep_copy
+  | put_copy_back
+  | add_blank_line
+  | delete
+
+test "whoever changes the record, a sitting saves just when it finds its own or none" (
+  events: List<Event>,
+) with scenarios {
+  set_time_limit(120s)
+  scenarios.run(main.main, autostart: false, () => {
+    _ = play(sign_in, "\rs")
+    var seats: List<Watched> = [Watched(), Watched()], kept = ana_record()
+    for event in events.first_items(12) {
+      match event {
+        :round(seat) => seats[seat].play_round(true)
+        :round_on_full_disk(seat) => seats[seat].play_round(false)
+        :sign_in_afresh(seat) => {
+          seats[seat].quit()
+          seats[seat] = Watched()
+        }
+        :keep_copy => kept = ana_record()
+        :put_copy_back => if kept is some(record) { write_file("records/ana.record", record) }
+        :add_blank_line => if ana_record() is some(record) {
+          write_file("records/ana.record", "{record}\n")
+        }
+        :delete => remove_file("records/ana.record")
+      }
+    }
+
+    for edit watched in seats {
+      watched.play_round(true)
+      watched.quit()
+    }
+  })
+}
+
+test "of two sittings that end a round at once, one saves and the other is told" with scenarios {
+  set_time_limit(120s)
+
+  // With the same keys, they'd write the same bytes.
+  (earlier, keys) = (each(0, 1), each("\rs", "\rh5"))
+  scenarios.run(main.main, autostart: false, () => {
+    if earlier > 0 { _ = play(sign_in, "\rs") }
+    exit_codes = simulate(only: [], () => {
+      processes = [Watched(), Watched()].map(watched => watched.sitting.process)
+      processes[0].type_text("\rs\rsqy")
+      processes[1].type_text("{keys}s\rsqy")
+      processes.map(process => process.wait_for_exit(1h) else -1)
+    })
+
+    expect exit_codes.sorted() == [0, 1] and rounds_reported("ana") == earlier + 2
+  })
+}
+
+test "a record that's put back while a slow disk is saving is left alone" with scenarios {
+  scenarios.run(main.main, autostart: false, () => {
+    var sitting = Sitting(sign_in)
+    _ = sitting.press("\rs")
+    kept = ana_record() else panic("it wasn't saved")
+    _ = sitting.press("\rs")
+    set_disk_fault(:slow(2s))
+    _ = sitting.press("\rs")
+    write_file("records/ana.record", kept)
+    _ = tasks.sleep(10s)
+    expect sitting.screen().contains(unsaved_warning) and ana_record() == kept
+  })
+}
+
 fn goal(screen: Str) -> Text { screen.lines()[1].trim() }
 
 const perfect = "Found it by a shortest route. Perfect!"
