@@ -17,6 +17,7 @@ None.
 11. Nobody else's sitting changes my record.
 12. With `--first`, the first target is the fraction that I gave, whatever the seed.
 13. Without `--first`, each seed gives the targets that it gave before there was such an option, and the same records are accepted and refused.
+14. A sitting never saves over a record that someone else has changed. README.md gives the limit.
 
 ## Other rules
 - A route's length counts splits only. Panning and zooming out are free.
@@ -58,7 +59,8 @@ None.
 - A round is saved before its verdict shows. An unfinished round isn't saved, and a new learner has no record until a round is finished.
 - After a failed save, play goes on, and every screen says "Progress isn't being saved." It's tried again after each round and on stopping, even by Ctrl-C or a signal, and success clears the warning. If the last try fails, that's said on standard error, and status 0 becomes 1. Other statuses stay.
 - A bad record is one that's unreadable, cut short or impossible, or isn't a plain file. Impossible means that it has no rounds, counts that contradict each other or the practice list, or a topic that's listed twice or isn't from the lessons so far.
-- A bad record is never overwritten, and signing in is refused with status 1, naming the file. If it goes bad during a sitting, saving fails until it's removed.
+- A bad record is never overwritten, and signing in is refused with status 1, naming the file.
+- A save replaces only the record that this sitting last read or wrote, compared byte for byte, or makes one if there's none. Other contents, good or bad, make it a failed save, whose reason is "records/ana.record changed during the sitting". What a save wrote before it failed counts as the sitting's own.
 - A second sitting for one learner is refused with status 1 and "ana is already playing". That goes by a lock on the empty, hidden file `records/.NAME.lock`, which stays afterward and keeps nobody out once its game has ended or been killed.
 - When `records` can't be written at all, so that the lock can't be made, signing in is refused with status 1 and the reason.
 - Refusals go to standard error, before the screen opens.

@@ -62,8 +62,12 @@ Each round is saved as it ends, in a folder `records` inside the one where the g
 
 - **To start ana afresh,** wait until she isn't playing, and then delete `records/ana.record`, or rename it to `ana.old` to keep it.
 - **If a record can't be read,** the game leaves it alone and won't sign that learner in. Put back a copy, or start them afresh.
-- **"Progress isn't being saved."** usually means a full disk. Make room before the learner quits, and nothing is lost. If it still can't save when they quit, it says so and exits with 1.
-- **"ana is already playing"** means that her game is still open somewhere, perhaps suspended by Ctrl-Z. One that was killed keeps nobody out. Leave the empty, hidden `.lock` files in `records` alone while anyone is playing.
+- **"Progress isn't being saved."** usually means a full disk, or a record that changed during the sitting. If the disk is full, make room before the learner quits, and nothing is lost. If it still can't save when they quit, it says why and exits with 1.
+- **If ana's record changes while she's playing,** because you put back a copy or she got in on a second terminal, her sitting leaves it alone and shows that warning. The two aren't merged, so choose one before she quits. The report shows what's in the file.
+  - To keep the file, have her quit and sign in again. The game says that the record "changed during the sitting", and the rounds that it couldn't save are dropped.
+  - To keep the sitting that shows the warning, close any other of hers, and rename `records/ana.record` to `ana.old`. Her next round, or quitting, then saves all of that sitting's progress.
+- **That check has limits.** It comes just before the file is replaced, so a copy that you put back in that same instant can be lost. Two saves on one computer take turns, but from two computers in the same instant, one may be lost. A change is only noticed at the next save, so a copy that you put back after her last round replaces her rounds with no warning. It's safest to move or restore records while nobody is playing.
+- **"ana is already playing"** means that her game is still open somewhere, perhaps suspended by Ctrl-Z. One that was killed keeps nobody out. Leave `records` and its empty, hidden `.lock` files in place while anyone is playing, or a learner can get in twice.
 
 ## What's proved
 These hold for any moves, in any order and at any depth. They're about the state of the game, and the words of the verdict that are quoted below. Reading the keys and the command line, and drawing the screen, are only tested. The proofs don't rule out a panic.
@@ -81,10 +85,12 @@ These hold for any moves, in any order and at any depth. They're about the state
 - **Quitting.** The game doesn't quit unless it's already asking whether to, and while it asks, no key or resize changes the round, the score or the targets to come. Ctrl-C and signals stop it from outside, so they aren't covered.
 - **Coming back.** Any record that the game writes reads back unchanged. A sitting that starts from it has the same lesson and practice list, and starts with practice just when pressing Enter would have. A round is counted once, as it ends, and an unfinished one changes nothing in the record.
 - **Saving.** When a signed-in learner finishes a round, either their progress is safely on disk before the next key is handled, or the game notes that it's unsaved. During play, it saves under no other learner's name.
+- **Changed records.** A save asks for the file to be replaced only if it's missing, or holds what the sitting counts as its own. A save never makes anything the sitting's own but the progress that it was saving.
 
 The rest of keeping records is only tested:
 - Each name has a file of its own, and signing in starts from what's in it.
-- A bad record is noticed, and never overwritten. It's proved that the file is checked before each save, but not that the check tells a bad record from a missing one.
+- A bad record is noticed, and never overwritten.
+- A sitting starts with the record that it read as its own, and a save stops if the file changes while it's under way.
 - Saving succeeds on a working disk. The verdict waits for it, and a failure brings the warning and a last try on stopping.
 - The lock keeps out a second sitting, and the report matches the records.
 
@@ -109,6 +115,7 @@ And otherwise:
 - What the advice says about earlier splits and about decimal places, on generated moves.
 - The questions, the rest of the advice, the rest of the drawing and the summary, by examples.
 - A verdict that's seen with no warning is counted exactly once, on a simulated machine with kills, power cuts and a full or failing disk. The warning shows wherever the verdict does, in windows of many sizes.
+- A sitting saves just when it finds its own record or none, on generated turns of two sittings and a teacher who edits, deletes and puts back the record. Wherever a save fails, the next one can go on from it.
 - Sittings and reports that race each other lose no round and add none, in simulated orders.
 - A record that's cut short at any byte is refused, by one example, and so are two dozen damaged or impossible ones. A record that's been changed into another plausible one is taken as it stands.
 - Names, the greeting, the learner's line, the refusals and the report, by examples.

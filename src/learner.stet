@@ -3,7 +3,12 @@ import ./name { Name }
 import ./progress { Progress }
 import ./records
 
-pub data Learner { name: Name, is_new: Bool, has_unsaved_rounds: Bool = false }
+pub data Learner {
+  name: Name,
+  is_new: Bool,
+  own_record: List<records.Contents> = [],  // What this sitting may save over.
+  has_unsaved_rounds: Bool = false,
+}
 
 pub fn Learner.greeting(self) -> Text {
   if @is_new { "New learner: {@name}." } else { "Welcome back, {@name}." }
@@ -13,6 +18,6 @@ pub fn Learner.greeting(self) -> Text {
 // twice counts nothing twice.
 pub fn Learner.save(edit self, progress: Progress) {
   @has_unsaved_rounds = true
-  records.save(@name, progress)
+  records.save(@name, progress, edit @own_record)
   @has_unsaved_rounds = false
 }

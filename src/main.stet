@@ -81,11 +81,16 @@ fn play(take app: App) -> u8 {
 }
 
 fn play_as(name: Name, seed: Int) -> u8 {
-  // The lock comes first, so that the record can't change once it's been read.
+  // The lock comes first, so that no sitting is still saving when the record is read.
   _lock = records.lock(name)
   saved = records.load(name)
-  learner = Learner { name, is_new: saved is none }
-  play(App { game: Game.resume(seed, saved else Progress()), learner })
+  learner = Learner {
+    name,
+    is_new: saved is none,
+    own_record: if saved is some(record) { [record.contents] } else { [] },
+  }
+
+  play(App { game: Game.resume(seed, saved?.progress else Progress()), learner })
 }
 
 fn print_report() -> u8 {
@@ -97,7 +102,7 @@ fn print_report() -> u8 {
     }
 
     // It may have been removed since the folder was listed.
-    if saved is not none { class.push(Entry { name, progress: saved }) }
+    if saved is some(record) { class.push(Entry { name, progress: record.progress }) }
   }
 
   for line in report.lines(class) { Console.print(line) }

@@ -1,7 +1,7 @@
 // The folder that holds a record for each learner. Several games may be using it at once.
 //
-// It's opened as an `io.Folder`, which follows no links, so one name can't lead to another's
-// record.
+// No link inside it is followed, so one name can't lead to another's record.
+import file_changes { Snapshot }
 import io
 import system
 import ./name { Name }
@@ -9,6 +9,9 @@ import ./progress { Progress }
 
 const folder: Path = "records"
 const extension = ".record"
+
+pub type Contents = List<u8>
+pub data Record { contents: Contents, progress: Progress }
 
 pub data AlreadyPlaying { name: Name }
 
@@ -26,7 +29,16 @@ pub BadRecord is Shown {
   }
 }
 
+pub data Changed { name: Name }
+
+pub Changed is Shown {
+  fn text(self) -> Text {
+    "{folder.display()}/{file_name(@name)} changed during the sitting"
+  }
+}
+
 fn file_name(name: Name) -> Text { "{name}{extension}" }
+fn path_of(name: Name) -> Path { "{folder}/{file_name(name)}" }
 
 // Keeps this learner's other sittings out until the result is dropped, or the program is killed.
 pub fn lock(name: Name) -> io.File {
@@ -37,33 +49,58 @@ pub fn lock(name: Name) -> io.File {
   file
 }
 
-// Returns none if the learner has no record.
-pub fn load(name: Name) -> Progress? {
-  claim if succeeds and result is some(progress) { progress.is_possible() }
-
-  record = io.Folder.open_to_read(folder).read(file_name(name)) catch e {
+fn contents_of(name: Name) -> Contents? {
+  io.Folder.open_to_read(folder).read(file_name(name)) catch e {
     if e.reason is :missing { return none }
     fail BadRecord { name, reason: e.reason }
   }
-
-  Progress.from_record(record) else fail BadRecord { name, reason: none }
 }
 
-// Replaces the record in one step, so a crash or a reader finds the old one or the new. The caller
-// has to hold the learner's lock.
-pub fn save(name: Name, progress: Progress) {
-  claim before io.Folder.save(_, file, _, _, _) {
-    file == file_name(name) and load(name) returned _
+// Returns none if the learner has no record.
+pub fn load(name: Name) -> Record? {
+  claim if succeeds and result is some(record) { record.progress.is_possible() }
+
+  contents = try contents_of(name)
+  progress = Progress.from_record(contents) else fail BadRecord { name, reason: none }
+  Record { contents, progress }
+}
+
+// Replaces the record in one step, so a crash or a reader finds the old one or the new.
+//
+// The lock is lost if the folder is replaced, and doesn't keep a teacher out. So this replaces only
+// `own`, which is what the sitting last read or wrote, and keeps that up to date. It has several
+// contents only while a failing disk leaves it unknown which was written last.
+pub fn save(name: Name, progress: Progress, edit own: List<Contents>) {
+  // It saves over nothing but its own, and never comes to own what someone else wrote.
+  claim never uses files except [files.read, Snapshot.replace_if_unchanged]
+  claim before Snapshot.replace_if_unchanged(replaced, path, _, _) {
+    path == path_of(name) and (replaced.bytes is not some(found) or (old own).has(found))
   }
 
+  claim every kept in own { (old own).has(kept) or kept == progress.to_record().bytes }
   claim if succeeds {
-    any io.Folder.save(_, _, record, _, durable) returned _ {
-      record == progress.to_record().bytes and durable
-    }
+    own.size == 1
+      and own[0] == progress.to_record().bytes
+      and any Snapshot.replace_if_unchanged(_, _, record, _) returned _ { record == own[0] }
   }
 
-  _ = load(name)  // A record isn't overwritten even if it went bad during the sitting.
-  io.Folder.open_to_edit(folder).save(file_name(name), progress.to_record())
+  found = contents_of(name)
+  if found is some(contents) and not own.has(contents) { fail Changed { name } }
+  record = progress.to_record().into_bytes()
+  Snapshot { bytes: found }.replace_if_unchanged(path_of(name), record) catch e {
+    if e.reason is :changed { fail Changed { name } }
+
+    // A save can fail after its rename, and the next try mustn't take that for a change.
+    left = contents_of(name) catch _ {
+      own.push(record)
+      fail e
+    }
+
+    if left == record { own = [record] }
+    fail e
+  }
+
+  own = [record]
 }
 
 // Returns the learners who have a record, good or bad. It takes no lock, and changes nothing.

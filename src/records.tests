@@ -11,10 +11,11 @@ test "a learner has no record until one is saved, and each has their own" {
 
   _lock = lock(ana)
   expect load(ana) is none
+  var own = List<Contents>()
   for results in [[true, false], [false, false]] {
     played = game_after(3, results).progress
-    save(ana, played)
-    expect load(named("ANA")) == played and load(bo) is none
+    save(ana, played, edit own)
+    expect load(named("ANA"))?.progress == played and load(bo) is none
   }
 }
 
@@ -29,12 +30,14 @@ test "a lock keeps out just that learner, and just while it's held" {
 test "a bad record isn't taken for a new learner, or overwritten" {
   (bo, played) = (named("bo"), game_after(3, [false]).progress)
   _lock = lock(bo)
-  save(named("ana"), played)
-  match each("empty", "garbage", "denied", "folder", "link", "broken link") {
+  var own = List<Contents>()
+  save(named("ana"), played, edit own)  // So bo's sitting would own what a link leads to.
+  damage = each("empty", "garbage", "denied", "folder", "link", "broken link")
+  match damage {
     "empty" => io.save("records/bo.record", "")
     "garbage" => io.save("records/bo.record", [0xff, 0])
     "denied" => {
-      save(bo, played)
+      save(bo, played, edit own)
       Fs.denied = ["records/bo.record"]
     }
     "folder" => io.make_folders("records/bo.record")
@@ -44,6 +47,42 @@ test "a bad record isn't taken for a new learner, or overwritten" {
 
   before = copy Fs.files
   expect load(bo) fails BadRecord { .. }
-  expect save(bo, game_after(3, [true]).progress) fails BadRecord { .. }
+  later = game_after(3, [true]).progress
+  if damage is "empty" | "garbage" {
+    expect save(bo, later, edit own) fails Changed { .. }
+  } else {
+    expect save(bo, later, edit own) fails BadRecord { .. }
+  }
+
   expect Fs.files == before
+}
+
+fn after_rounds(count: Size) -> Progress { game_after(3, List.filled(count, false)).progress }
+
+test "wherever a save fails, the next one replaces what it left, but nobody else's record" {
+  ana = named("ana")
+  _lock = lock(ana)
+  var own = List<Contents>()
+  save(ana, after_rounds(1), edit own)
+
+  // The disk fails once, or else stays away for the rest of that save.
+  (working_calls, failing_calls) = (each(0..=60), each(1, 60))
+  Fs.failing_calls = [working_calls] + List.filled(failing_calls - 1, 0)
+  _ = save(ana, after_rounds(2), edit own) catch _ {}
+  if working_calls == 60 { expect Fs.failing_calls.size == failing_calls }  // No call was left out.
+  Fs.failing_calls = []
+
+  // If the disk stayed away, the sitting can't know whether it left one round there or two.
+  left = io.read("records/ana.record")
+  others: List<Size> = if failing_calls == 1 { [1, 2, 9] } else { [9] }
+  for rounds in others {
+    other = after_rounds(rounds).to_record()
+    if other.bytes == left { continue }
+    io.save("records/ana.record", other)
+    expect save(ana, after_rounds(3), edit own) fails Changed { .. }
+  }
+
+  io.save("records/ana.record", left)
+  save(ana, after_rounds(3), edit own)
+  expect load(ana)?.progress == after_rounds(3)
 }

@@ -620,11 +620,9 @@ type Watched { sitting: Sitting, own_record: Text?, rounds_in_all: Int, is_behin
 // Signs her in, whoever else is playing.
 fn Watched.new() -> Watched {
   remove_file("records/.ana.lock")
-  Watched {
-    sitting: Sitting(sign_in),
-    own_record: ana_record(),
-    rounds_in_all: rounds_reported("ana"),
-  }
+  sitting = Sitting(sign_in)
+  expect becomes_true(1m, () => sitting.process.terminal_output().contains("Press Enter"))
+  Watched { sitting, own_record: ana_record(), rounds_in_all: rounds_reported("ana") }
 }
 
 fn Watched.may_save(self) -> Bool { ana_record() is none or ana_record() == @own_record }

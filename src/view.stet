@@ -46,12 +46,12 @@ pub fn show(edit app: App) {
   // A round that ends is saved, or else marked for the warning. Only this learner's record is
   // saved.
   claim app.learner?.name == (old app.learner)?.name
-  claim before records.save(name, _) { name == (old app.learner)?.name }
+  claim before records.save(name, _, _) { name == (old app.learner)?.name }
   claim if app.game.progress == old app.game.progress {
     records.save never called and app.learner == old app.learner
   } else if app.learner is some(learner) {
     learner.has_unsaved_rounds
-      != any records.save(_, saved) returned _ { saved == app.game.progress }
+      != any records.save(_, saved, _) returned _ { saved == app.game.progress }
   }
 
   ui.with_size((columns, rows) => draw_screen(app, columns, rows))
