@@ -1,4 +1,5 @@
 // Whole sittings of the real main on a simulated machine, reading the screen between keys.
+import file_details
 import io
 import tasks
 import extra/tui
@@ -726,6 +727,37 @@ test "a record that's put back while a slow disk is saving is left alone" with s
     write_file("records/ana.record", kept)
     _ = tasks.sleep(10s)
     expect sitting.screen().contains(unsaved_warning) and ana_record() == kept
+  })
+}
+
+fn chmod(path: Path, mode: Int) {
+  main_host().run_function(() => file_details.chmod(path, mode))
+}
+
+test "a returning learner is refused if the folder or their record is read-only" with scenarios {
+  scenarios.run(main.main, autostart: false, () => {
+    _ = play(sign_in, "\r5")
+    record = ana_record()
+    report: List<Text> = [
+      "ana, lesson 2 of 15. Rounds in all: 1. Perfect: 1.",
+      "Class needs: nothing.",
+    ]
+    chmod("records", 0o555)
+    expect refusal(sign_in, 1) == "expedition: records can't be written: access is denied\n"
+    expect ana_record() == record
+    expect_report(0, report)
+
+    chmod("records", 0o755)
+    chmod("records/ana.record", 0o444)
+    expect refusal(sign_in, 1)
+      == "expedition: records/ana.record can't be written: access is denied\n"
+    _ = play("--learner bo", "\r")
+    expect ana_record() == record and read_file("records/bo.record") is none
+    expect_report(0, report)
+
+    chmod("records/ana.record", 0o644)
+    var ana = Sitting(sign_in)
+    expect ana.screen().contains("Welcome back, ana.")
   })
 }
 
