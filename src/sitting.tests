@@ -761,6 +761,33 @@ test "a returning learner is refused if the folder or their record is read-only"
   })
 }
 
+test "whatever the modes, a learner is either refused or has their round saved" with scenarios {
+  set_time_limit(120s)
+  earlier = each(0, 1)
+  folder_mode = each(0o700, 0o600, 0o500, 0o300)
+  record_mode = if earlier > 0 { each(0o600, 0o400, 0o200) } else { 0o600 }
+  lock_mode: Int? = each(0o600, 0o400, none)
+  scenarios.run(main.main, autostart: false, () => {
+    _ = play(sign_in, "\rs".repeat(earlier))
+    if earlier > 0 { chmod("records/ana.record", record_mode) }
+    if lock_mode is some(mode) {
+      chmod("records/.ana.lock", mode)
+    } else {
+      remove_file("records/.ana.lock")
+    }
+
+    chmod("records", folder_mode)
+    var sitting = Sitting(sign_in)
+    if sitting.process.exit_code() is none {
+      expect not sitting.press("\rs").contains(unsaved_warning)
+      expect rounds_reported("ana") == earlier + 1
+    } else {
+      expect folder_mode != 0o700 or record_mode != 0o600 or lock_mode == 0o400
+      expect refusal(sign_in, 1).contains("records")
+    }
+  })
+}
+
 fn goal(screen: Str) -> Text { screen.lines()[1].trim() }
 
 const perfect = "Found it by a shortest route. Perfect!"
