@@ -16,8 +16,9 @@ None.
 10. Once I've seen a round's verdict with no warning, that round is counted exactly once, however the game stops.
 11. Nobody else's sitting changes my record.
 12. With `--first`, the first target is the fraction that I gave, whatever the seed.
-13. Without `--first`, each seed gives the targets that it gave before there was such an option, and the same records are accepted and refused.
-14. A sitting never saves over a record that someone else has changed. README.md gives the limit.
+13. Without `--first`, each seed gives the targets that it gave before there was such an option, and the same contents are accepted and refused as a record.
+14. A sitting never saves over a record that someone else has changed. README.md gives the limits.
+15. If progress can't be saved, or the records can't be read, I'm told.
 
 ## Other rules
 - A route's length counts splits only. Panning and zooming out are free.
@@ -62,8 +63,8 @@ None.
 - A bad record is never overwritten, and signing in is refused with status 1, naming the file.
 - A save replaces only the record that this sitting last read or wrote, compared byte for byte, or makes one if there's none. Other contents, good or bad, make it a failed save, whose reason is "records/ana.record changed during the sitting". What a save wrote before it failed counts as the sitting's own.
 - A second sitting for one learner is refused with status 1 and "ana is already playing". That goes by a lock on the empty, hidden file `records/.NAME.lock`, which stays afterward and keeps nobody out once its game has ended or been killed.
-- When `records` can't be written at all, so that the lock can't be made, signing in is refused with status 1 and the reason.
+- When `records`, the learner's record or their lock can't be written, signing in is refused with status 1, naming the folder or file and the reason. A full disk keeps a learner out only if their lock isn't there and can't be made.
 - Refusals go to standard error, before the screen opens.
 - `--report` prints each learner's line, sorted by name with digits first, and then "Class needs: 5 (2 learners), 4 (1 learner)." or "Class needs: nothing." A learner counts once for each denominator. Most learners come first, and then the smaller denominator. With no records it prints only "No learners yet."
 - In the report, a bad record gives "bo: the record can't be read.", counts for nothing and makes the status 1. Files that aren't named as records, such as `Ana.record`, are ignored. If `records` itself can't be read, that's said on standard error, with status 1.
-- The report needs no terminal, changes nothing and works while learners play. With `--learner` or `--seed` it's refused with status 2.
+- The report needs no terminal, changes nothing, and works on read-only records and while learners play. With `--learner` or `--seed` it's refused with status 2.

@@ -84,6 +84,7 @@ fn play_as(name: Name, seed: Int) -> u8 {
   // The lock comes first, so that no sitting is still saving when the record is read.
   _lock = records.lock(name)
   saved = records.load(name)
+  records.check_writable(name)
   learner = Learner {
     name,
     is_new: saved is none,

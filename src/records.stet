@@ -4,6 +4,7 @@
 import file_changes { Snapshot }
 import io
 import system
+import unix
 import ./name { Name }
 import ./progress { Progress }
 
@@ -25,20 +26,25 @@ pub data BadRecord { name: Name, reason: system.FsError? }
 pub BadRecord is Shown {
   fn text(self) -> Text {
     why = if @reason is some(reason) { "{reason}" } else { "it's damaged" }
-    "{folder.display()}/{file_name(@name)} can't be read: {why}"
+    "{shown_path(@name)} can't be read: {why}"
   }
+}
+
+pub data Unwritable { path: Text, reason: system.FsError }
+
+pub Unwritable is Shown {
+  fn text(self) -> Text { "{@path} can't be written: {@reason}" }
 }
 
 pub data Changed { name: Name }
 
 pub Changed is Shown {
-  fn text(self) -> Text {
-    "{folder.display()}/{file_name(@name)} changed during the sitting"
-  }
+  fn text(self) -> Text { "{shown_path(@name)} changed during the sitting" }
 }
 
 fn file_name(name: Name) -> Text { "{name}{extension}" }
 fn path_of(name: Name) -> Path { "{folder}/{file_name(name)}" }
+fn shown_path(name: Name) -> Text { "{folder.display()}/{file_name(name)}" }
 
 // Keeps this learner's other sittings out until the result is dropped, or the program is killed.
 pub fn lock(name: Name) -> io.File {
@@ -63,6 +69,23 @@ pub fn load(name: Name) -> Record? {
   contents = try contents_of(name)
   progress = Progress.from_record(contents) else fail BadRecord { name, reason: none }
   Record { contents, progress }
+}
+
+type TrialOver {}
+
+// Fails unless this learner's record could be saved, given room on the disk. It changes no record.
+pub fn check_writable(name: Name) {
+  // The trial below would blame the record for this.
+  if FileInfo.check_access(folder, :write) is :failed(reason) {
+    fail Unwritable { path: folder.display(), reason }
+  }
+
+  // A save that's begun and then dropped meets the same refusals as a real one.
+  io.save_with(path_of(name), fill: _ => fail TrialOver {}) catch e {
+    if e is io.Error { reason, .. } and reason is not :full {
+      fail Unwritable { path: shown_path(name), reason }
+    }
+  }
 }
 
 // Replaces the record in one step, so a crash or a reader finds the old one or the new.

@@ -57,6 +57,17 @@ test "a bad record isn't taken for a new learner, or overwritten" {
   expect Fs.files == before
 }
 
+test "the check at sign-in leaves no trace, and passes on a disk with no room even for a name" {
+  ana = named("ana")
+  _lock = lock(ana)
+  var own = List<Contents>()
+  if each(false, true) { save(ana, after_rounds(1), edit own) }
+  before = copy Fs.files
+  if each(false, true) { Disk.draft.answer_next(:failed(:full)) }
+  check_writable(ana)
+  expect Fs.files == before and Disk.draft called
+}
+
 fn after_rounds(count: Size) -> Progress { game_after(3, List.filled(count, false)).progress }
 
 test "wherever a save fails, the next one replaces what it left, but nobody else's record" {

@@ -780,6 +780,7 @@ test "whatever the modes, a learner is either refused or has their round saved" 
     var sitting = Sitting(sign_in)
     if sitting.process.exit_code() is none {
       expect not sitting.press("\rs").contains(unsaved_warning)
+      chmod("records", 0o700)  // The report has to list it, though a sitting needn't.
       expect rounds_reported("ana") == earlier + 1
     } else {
       expect folder_mode != 0o700 or record_mode != 0o600 or lock_mode == 0o400
