@@ -789,6 +789,33 @@ test "whatever the modes, a learner is either refused or has their round saved" 
   })
 }
 
+fn link_to_shared_drive() {
+  main_host().run_function(() => {
+    io.make_folders("share")
+    file_details.make_symlink("share", "records")
+  })
+}
+
+fn move(from: Path, to: Path) { main_host().run_function(() => io.rename(from, to)) }
+
+const drive_is_away = CommandResult {
+  exit_code: 1,
+  stderr: "expedition: records can't be read: it's a link that leads nowhere\n",
+}
+
+test "the report says so while the shared drive is away" with scenarios {
+  scenarios.run(main.main, autostart: false, () => {
+    link_to_shared_drive()
+    expect_report(0, ["No learners yet."])
+    _ = play(sign_in, "\rs")
+    expect rounds_reported("ana") == 1
+    move("share", "away")
+    expect run_command("--report") == drive_is_away
+    move("away", "share")
+    expect rounds_reported("ana") == 1
+  })
+}
+
 fn goal(screen: Str) -> Text { screen.lines()[1].trim() }
 
 const perfect = "Found it by a shortest route. Perfect!"
