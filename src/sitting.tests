@@ -1,6 +1,7 @@
 // Whole sittings of the real main on a simulated machine, reading the screen between keys.
 import file_details
 import io
+import sim
 import tasks
 import extra/tui
 import server/scenarios {
@@ -813,6 +814,26 @@ test "the report says so while the shared drive is away" with scenarios {
     expect run_command("--report") == drive_is_away
     move("away", "share")
     expect rounds_reported("ana") == 1
+  })
+}
+
+test "whenever the shared drive goes away, the report is whole or says that it can't be read"
+    with scenarios {
+  set_time_limit(120s)
+  operation = each(1..=20)
+  scenarios.run(main.main, autostart: false, () => {
+    link_to_shared_drive()
+    for name in ["ana", "bo"] { _ = play("--learner {name}", "\rs") }
+    whole = run_command("--report")
+    (printed, moved) = sim.pause_at_file_operation(
+      operation,
+      1m,
+      () => run_command("--report"),
+      _ => move("share", "away"),
+    )
+
+    if operation == 20 { expect moved is none }  // So no operation was left out.
+    expect printed == whole or printed == drive_is_away
   })
 }
 
