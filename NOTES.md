@@ -65,6 +65,6 @@ None.
 - A second sitting for one learner is refused with status 1 and "ana is already playing". That goes by a lock on the empty, hidden file `records/.NAME.lock`, which stays afterward and keeps nobody out once its game has ended or been killed.
 - When `records`, the learner's record or their lock can't be written, signing in is refused with status 1, naming the folder or file and the reason. A full disk keeps a learner out only if their lock isn't there and can't be made.
 - Refusals go to standard error, before the screen opens.
-- `--report` prints each learner's line, sorted by name with digits first, and then "Class needs: 5 (2 learners), 4 (1 learner)." or "Class needs: nothing." A learner counts once for each denominator. Most learners come first, and then the smaller denominator. With no records it prints only "No learners yet."
-- In the report, a bad record gives "bo: the record can't be read.", counts for nothing and makes the status 1. Files that aren't named as records, such as `Ana.record`, are ignored. If `records` itself can't be read, that's said on standard error, with status 1.
+- `--report` prints each learner's line, sorted by name with digits first, and then "Class needs: 5 (2 learners), 4 (1 learner)." or "Class needs: nothing." A learner counts once for each denominator. Most learners come first, and then the smaller denominator. With no `records`, or no record in it, it prints only "No learners yet."
+- In the report, a bad record gives "bo: the record can't be read.", counts for nothing and makes the status 1. Files that aren't named as records, such as `Ana.record`, are ignored. If `records` itself can't be read, or is a link that leads nowhere, that's said on standard error, with status 1 and nothing else printed.
 - The report needs no terminal, changes nothing, and works on read-only records and while learners play. With `--learner` or `--seed` it's refused with status 2.

@@ -63,6 +63,7 @@ Each round is saved as it ends, in a folder `records` inside the one where the g
 - **To start ana afresh,** wait until she isn't playing, and then delete `records/ana.record`, or rename it to `ana.old` to keep it.
 - **If a record can't be read,** the game leaves it alone and won't sign that learner in. Put back a copy, or start them afresh.
 - **If `records` or a learner's record is read-only,** as a copy that's put back may be, signing in is refused, and the message names which. Make it writable. The report works either way, and a full disk doesn't keep a returning learner out.
+- **`records` may be a link to a shared drive.** While the drive is away, nobody can sign in, and the report says that `records` can't be read and exits with 1.
 - **"Progress isn't being saved."** usually means a full disk, or a record that changed during the sitting. If the disk is full, make room before the learner quits, and nothing is lost. If it still can't save when they quit, it says why and exits with 1.
 - **If ana's record changes while she's playing,** because you put back a copy or she got in on a second terminal, her sitting leaves it alone and shows that warning. The two aren't merged, so choose one before she quits. The report shows what's in the file.
   - To keep the file, have her quit and sign in again. The game says that the record "changed during the sitting", and the rounds that it couldn't save are dropped.
@@ -118,6 +119,7 @@ And otherwise:
 - A verdict that's seen with no warning is counted exactly once, on a simulated machine with kills, power cuts and a full or failing disk. The warning shows wherever the verdict does, in windows of many sizes.
 - A sitting saves just when it finds its own record or none, on generated turns of two sittings and a teacher who edits, deletes and puts back the record. Wherever a save fails, the next one can go on from it.
 - A learner is either refused or has their round saved, for many mixes of modes on the folder, the record and the lock.
+- Whenever a shared drive goes away, the report is either whole or says that it can't be read.
 - Sittings and reports that race each other lose no round and add none, in simulated orders.
 - A record that's cut short at any byte is refused, by one example, and so are two dozen damaged or impossible ones. A record that's been changed into another plausible one is taken as it stands.
 - Names, the greeting, the learner's line, the refusals and the report, by examples.

@@ -97,7 +97,7 @@ fn play_as(name: Name, seed: Int) -> u8 {
 fn print_report() -> u8 {
   var class = List<Entry>()
   for name in records.names() {
-    saved = records.load(name) catch _ {
+    saved = records.load(name) catch records.BadRecord { .. } {
       class.push(Entry { name, progress: none })
       continue
     }

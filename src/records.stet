@@ -2,6 +2,7 @@
 //
 // No link inside it is followed, so one name can't lead to another's record.
 import file_changes { Snapshot }
+import file_details
 import io
 import system
 import unix
@@ -30,6 +31,14 @@ pub BadRecord is Shown {
   }
 }
 
+pub data BrokenLink {}
+
+pub BrokenLink is Shown {
+  fn text(self) -> Text {
+    "{folder.display()} can't be read: it's a link that leads nowhere"
+  }
+}
+
 pub data Unwritable { path: Text, reason: system.FsError }
 
 pub Unwritable is Shown {
@@ -55,8 +64,18 @@ pub fn lock(name: Name) -> io.File {
   file
 }
 
+// Returns none if there's no folder yet. A link to a drive that's away is also called missing, but
+// there may well be records behind it.
+fn open_folder() -> io.Folder? {
+  io.Folder.open_to_read(folder) catch io.Error { reason: :missing, .. } {
+    if file_details.metadata(folder, follow: false)?.kind == :link { fail BrokenLink {} }
+    return none
+  }
+}
+
 fn contents_of(name: Name) -> Contents? {
-  io.Folder.open_to_read(folder).read(file_name(name)) catch e {
+  opened = try open_folder()
+  opened.read(file_name(name)) catch e {
     if e.reason is :missing { return none }
     fail BadRecord { name, reason: e.reason }
   }
@@ -128,8 +147,8 @@ pub fn save(name: Name, progress: Progress, edit own: List<Contents>) {
 
 // Returns the learners who have a record, good or bad. It takes no lock, and changes nothing.
 pub fn names() -> List<Name> {
-  files = io.list_names(folder) catch io.Error { reason: :missing, .. } { return [] }
-  files.filter_map(file => {
+  opened = open_folder() else return []
+  opened.list_names().filter_map(file => {
     name = try Name.of(try file.strip_suffix(extension))
     if file == file_name(name) { name } else { none }  // Signing in never finds Ana.record.
   })
