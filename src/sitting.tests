@@ -924,6 +924,17 @@ test "a teacher's fraction that's out of reach is asked about, and x wins" with 
   })
 }
 
+test "a right call says whether it had help, as the score does" with scenarios {
+  scenarios.run(main.main, autostart: false, () => {
+    var helped = Sitting("--first 1/7"), explorer = Sitting("--first 1/7")
+    expect helped.press("\rhx")
+      .contains("Right, with some help. No tick can ever land on 1/7 with these splits.")
+    expect helped.quit("") == ["Rounds played: 1. Perfect rounds: 0. Denominators to practice: 7."]
+    expect explorer.press("\r2x").contains("Right! No tick can ever land on 1/7 with these splits.")
+    expect explorer.quit("") == ["Rounds played: 1. Perfect rounds: 1."]
+  })
+}
+
 test "a seed repeats the targets after the teacher's" with scenarios {
   scenarios.run(main.main, autostart: false, () => {
     goals = [3, 3, 4].map(seed => {

@@ -49,6 +49,13 @@ test "a find after a hint or a wrong call isn't called perfect" {
     == "Found it by a shortest route, with some help."
 }
 
+test "a right call after a hint says that it had help, and the rest is the same" {
+  kind = each(Kind.spot_any, Kind.spot_decimal)
+  (helped, alone) = (told(kind, 1, 7, "hx"), told(kind, 1, 7, "x"))
+  expect helped[0] == "Right, with some help. No tick can ever land on 1/7 with these splits."
+  expect helped[1..] == alone[1..]
+}
+
 test "one spare split isn't called perfect" {
   expect told(:simple, 1, 2, "3>2")[0] == "Found it, in 1 split more than it needs."
 }
@@ -60,7 +67,8 @@ test "spare splits are counted in full, with help or without" {
 }
 
 test "giving up on a target that's out of reach isn't called right" {
-  expect told(:spot_any, 1, 7, "s")[0] == "No tick can ever land on 1/7 with these splits."
+  expect told(:spot_any, 1, 7, each("s", "hs"))[0]
+    == "No tick can ever land on 1/7 with these splits."
 }
 
 test "a repeating block is written out if there's room, and otherwise its length is given" {
