@@ -17,9 +17,15 @@ pub data Verdict { headline: Text, details: List<Text> }
 pub fn Verdict.of(round: Round) -> Verdict? {
   claim (result is not none) == round.is_over()
 
-  // The headline says "Right!" just for a right call, and "Perfect!" just for a perfect find.
+  // It reads as perfect just when it's scored as perfect.
   claim if result is some(verdict) {
-    verdict.headline.starts_with("Right!") == (round.outcome == :spotted)
+    (verdict.headline.starts_with("Right!") or verdict.headline.ends_with("Perfect!"))
+      == round.is_clean()
+  }
+
+  // The headline says "Right" just for a right call, and "Perfect!" just for a perfect find.
+  claim if result is some(verdict) {
+    verdict.headline.starts_with("Right") == (round.outcome == :spotted)
       and verdict.headline.starts_with("Found it") == (round.outcome == :found)
       and verdict.headline.ends_with("Perfect!") == (round.outcome == :found and round.is_clean())
   }
