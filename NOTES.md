@@ -19,6 +19,7 @@ None.
 13. Without `--first`, each seed gives the targets that it gave before there was such an option, and the same contents are accepted and refused as a record.
 14. A sitting never saves over a record that someone else has changed. README.md gives the limits.
 15. If progress can't be saved, or the records can't be read, I'm told.
+16. A verdict begins "Right!" or ends "Perfect!" just when the round was perfect.
 
 ## Other rules
 - A route's length counts splits only. Panning and zooming out are free.
@@ -30,6 +31,7 @@ None.
 - Splits that go round in a circle are explained by the target's repeating decimal only if they're splits into 10, and the ticks are tenths, hundredths and so on.
 - A round is perfect if it's won with no hint, no wrong call in a round that asks, and no spare split. Exploring a target that's out of reach costs nothing.
 - A right call needs no split first, since seeing it from the denominator is the skill. Lessons 5 and 9 introduce the idea, and lessons 7, 12 and 14 mix both answers.
+- A right call after a hint is headed "Right, with some help." in place of "Right!"
 - A wrong "can't be reached" leaves the round going. In a round that doesn't ask, it costs nothing.
 - A round that asks whether a fraction ends as a decimal offers only splits into 10. All others offer all four.
 - Any finished round that isn't perfect is trouble. Trouble is kept for a topic, which is a kind of round and a denominator in lowest terms, so 6/8 counts as fourths.

@@ -13,7 +13,7 @@ A terminal game for practicing fractions and decimals. Each round gives you a nu
 
 Each find is compared with the shortest route. Splits that go round in a circle show why some decimals repeat, and some rounds ask whether the target can be reached at all. Denominators that cause trouble come back for more practice. A learner who signs in goes on from where they stopped. The game uses no network, and no files outside its folder of records.
 
-**For teachers:** a lucky x counts as perfect. Saying that a target can't be reached needs no split first, since seeing it from the denominator is the skill. In lessons 5 and 9, which introduce the idea, x is always right. Lessons 7, 12 and 14 mix both answers.
+**For teachers:** a lucky x counts as perfect, but not one after a hint. Saying that a target can't be reached needs no split first, since seeing it from the denominator is the skill. In lessons 5 and 9, which introduce the idea, x is always right. Lessons 7, 12 and 14 mix both answers.
 
 ## Running it
     stet build
@@ -80,7 +80,7 @@ These hold for any moves, in any order and at any depth. They're about the state
 - **Fair targets.** No target is a whole number, and none is out of reach unless the round asks about that. Each is checked as it's made, by the proved route finder.
 - **Calls.** In any round, saying that the target can't be reached (a call) wins just when no route reaches it. Otherwise the hunt goes on.
 - **The shortest route** uses only the splits on offer, it makes steps that fit the target exactly, and no such route is shorter. No find takes fewer splits. That you can follow it by panning is only tested.
-- **Perfect rounds.** A round is perfect just when it's won with no hint, no wrong call in a round that asks and, for a find, no spare split. The headline says "Perfect!" just for such a find, "Found it" just for a find, "by a shortest route" just for one with no spare split, and "Right!" just for a right call. The rest of the verdict, such as the number of spare splits, is only tested.
+- **Perfect rounds.** A round is perfect just when it's won with no hint, no wrong call in a round that asks and, for a find, no spare split. The headline begins "Right!" or ends "Perfect!" just for such a round. It says "Found it" just for a find, "by a shortest route" just for one with no spare split, and "Right" just for a right call. The rest of the verdict, such as "with some help" and the number of spare splits, is only tested.
 - **Trouble.** A topic is a kind of round and a denominator in lowest terms. A round that isn't perfect puts its topic on the practice list, and the topic leaves it just when two rounds in a row on it are perfect. While the list isn't empty, every other round is on the topic that has waited longest, so with n topics on the list, each comes up within 2n rounds.
 - **The first target.** `--first` takes just the fractions above 0 and below 1 with a denominator of at most 100. Play starts on that fraction, unsimplified, whatever the seed, and with nobody signed in. The round asks whether it can be reached only if it can't.
 - **Lessons.** A new game starts on the first lesson, with nothing on the practice list. Until the last lesson is passed, each round that isn't practice or set by `--first` comes from the current lesson. You pass a lesson just when a round that isn't practice is perfect.
@@ -99,7 +99,7 @@ The rest of keeping records is only tested:
 ## What's only tested
 For every puzzle in the lessons and all 4,950 first targets, which between them include all that can be dealt:
 - The figures and the words on the screen both name the target, and so does each form that the verdict calls the same point. The reason that it gives for the route, or for there being none, is true.
-- The verdict after giving up fits in 80 by 24. A repeating block of more than 22 digits, as in 1/97, is cut short and has its length given.
+- The verdict after giving up, or after a hint and a right call, fits in 80 by 24. A repeating block of more than 22 digits, as in 1/97, is cut short and has its length given.
 - A player who reads only the screen wins by the route that it shows, and the ♦ ends on a tick that's labeled with the target. Giving up shows the same tick.
 - Following the hints takes a shortest route, and splits into 10 come full circle just when the decimal repeats.
 

@@ -39,7 +39,12 @@ pub fn Verdict.of(round: Round) -> Verdict? {
   outcome = try round.outcome
   puzzle = round.puzzle
   best = puzzle.shortest else {
-    start = if outcome is :spotted { "Right! No" } else { "No" }
+    start = match outcome {
+      :spotted if round.had_help => "Right, with some help. No"
+      :spotted => "Right! No"
+      else => "No"
+    }
+
     return Verdict {
       headline: "{start} tick can ever land on {puzzle.in_figures()} with these splits.",
       details: [why_unreachable(puzzle), names(round)],
@@ -56,6 +61,8 @@ pub fn Verdict.of(round: Round) -> Verdict? {
 }
 
 fn headline(round: Round, outcome: Outcome, best: [Split]) -> Text {
+  claim not result.starts_with("Right!")
+
   if outcome is :shown { return "Here it is." }
   extra = round.splits_made - best.size
   if extra > 0 {

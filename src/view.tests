@@ -149,6 +149,16 @@ test "every puzzle and its answer fit on 80 columns by 24 rows" {
   }
 }
 
+test "the verdict on every right call after a hint fits on 80 columns by 24 rows" {
+  for puzzle in all_puzzles() {
+    if puzzle.shortest is not none { continue }
+    var app = starting_on(puzzle)
+    screen = screen_after(edit app, "hx")
+    expect screen.contains("Right, with some help.") and screen.contains("Same point")
+    expect not screen.contains("…")
+  }
+}
+
 test "a hint, or a split that does no good, marks the target" {
   expect not hunt(:simple, 7, 12, "2").contains("♦")
   expect hunt(:simple, 7, 12, "2h").contains("1/6 of the way along its segment")
