@@ -731,6 +731,22 @@ test "a record that's put back while a slow disk is saving is left alone" with s
   })
 }
 
+test "in a small window, the instructions say that progress isn't being saved" with scenarios {
+  (columns, rows): (tui.Dimension, tui.Dimension) = each((80, 23), (79, 24), (40, 10))
+  scenarios.run(main.main, autostart: false, () => {
+    var sitting = Sitting(sign_in, columns, rows)
+    _ = sitting.press("\r")
+    write_file("records/ana.record", "x")
+    instructions = sitting.press("s?")
+    expect top_row(instructions) == warning and instructions.contains(unsaved_warning)
+    asked = sitting.press("q")
+    expect top_row(asked) == warning and asked.contains(unsaved_warning)
+    expect asked.words().list().join(" ").contains(question)
+    _ = sitting.press("y")
+    expect sitting.process.exit_code() == 1 and sitting.process.stderr() == record_changed
+  })
+}
+
 fn chmod(path: Path, mode: Int) {
   main_host().run_function(() => file_details.chmod(path, mode))
 }
