@@ -482,3 +482,41 @@ test "no window shows a verdict without the warning about unsaved rounds" {
     }
   }
 }
+
+fn expect_every_notice(edit app: App, columns: Int, rows: Int) {
+  screen = screen_after(edit app, "", (columns, rows))
+  expect screen.contains(unsaved_warning)
+  expect (screen.lines()[0].trim_end() == warning) == (columns < 80 or rows < 24)
+  expect screen.words().list().join(" ").contains(quit_question) == app.asks_to_quit
+}
+
+test "down to 40 by 10, every kind of screen shows all of its notices in full" {
+  var app = with_unsaved_rounds(App { ..app_on(each(Page.all)), asks_to_quit: each(false, true) })
+  for columns in [40, 41, 55, 56, 79, 80, 200] {
+    for rows in 10..=25 { expect_every_notice(edit app, columns, rows) }
+  }
+}
+
+test "no play crowds out a notice" (
+  seed: Int,
+  presses: List<Keystroke>,
+  asks_to_quit: Bool,
+  spare_columns: u8,
+  spare_rows: u8,
+) {
+  var app = App { game: Game(seed) }, keys = "\r"
+  for press in presses.first_items(40) { keys.push("<>>>^2350hxs\r\r ?"[press]) }
+  _ = screen_after(edit app, keys)
+  app = with_unsaved_rounds(App { ..app, asks_to_quit })
+  expect_every_notice(edit app, 40 + spare_columns / 4, 10 + spare_rows / 8)
+}
+
+test "no puzzle's words crowd out a notice" {
+  keys = each("", "h", "s")
+  for puzzle in all_puzzles() {
+    var app = starting_on(puzzle)
+    _ = screen_after(edit app, "{keys}q", (40, 10))
+    app = with_unsaved_rounds(app)
+    expect_every_notice(edit app, 40, 10)
+  }
+}
