@@ -117,6 +117,7 @@ And otherwise:
 - What the advice says about earlier splits and about decimal places, on generated moves.
 - The questions, the rest of the advice, the rest of the drawing and the summary, by examples.
 - A verdict that's seen with no warning is counted exactly once, on a simulated machine with kills, power cuts and a full or failing disk. The warning shows wherever the verdict does, in windows of many sizes.
+- Down to 40 by 10, that warning, the one about the window and the question about quitting all show in full, on each kind of screen and after generated keys.
 - A sitting saves just when it finds its own record or none, on generated turns of two sittings and a teacher who edits, deletes and puts back the record. Wherever a save fails, the next one can go on from it.
 - A learner is either refused or has their round saved, for many mixes of modes on the folder, the record and the lock.
 - Whenever a shared drive goes away, the report is either whole or says that it can't be read.

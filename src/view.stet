@@ -121,18 +121,15 @@ fn is_typed(key: Char) -> Bool {
 }
 
 fn draw_screen(app: App, columns: Size, rows: Size) {
-  if app.shows_help { help.draw(app.learner?.greeting()) } else { draw(app, columns) }
-  if app.shows_help and app.has_unsaved_rounds() {
-    ui.overlay(:top_left, width: :fill, () => warn_of_unsaved_rounds())
-  }
-
+  is_small = columns < min_columns or rows < min_rows
+  if app.shows_help { draw_help(app, is_small) } else { draw(app, columns) }
   if app.asks_to_quit {
     ui.overlay(:bottom_left, width: :fill, () => {
       ui.text("Quit? Press y to quit, or any other key to keep playing.", style: urgent)
     })
   }
 
-  if columns < min_columns or rows < min_rows {
+  if is_small {
     ui.overlay(:top_left, width: :fill, () => {
       ui.label("Enlarge the window to {min_columns} by {min_rows}.", style: urgent)
     })
@@ -140,6 +137,20 @@ fn draw_screen(app: App, columns: Size, rows: Size) {
 }
 
 fn warn_of_unsaved_rounds() { ui.label("Progress isn't being saved.", style: urgent) }
+
+// The warning goes on the page's blank first row. In a small window, they both move down a row, to
+// make way for the request to enlarge it.
+fn draw_help(app: App, is_small: Bool) {
+  if app.has_unsaved_rounds() {
+    if is_small { ui.label("") }
+    ui.overlay(:top_left, width: :fill, () => {
+      if is_small { ui.label("") }
+      warn_of_unsaved_rounds()
+    })
+  }
+
+  help.draw(app.learner?.greeting())
+}
 
 fn draw(app: App, columns: Size) {
   game = app.game

@@ -520,3 +520,8 @@ test "no puzzle's words crowd out a notice" {
     expect_every_notice(edit app, 40, 10)
   }
 }
+
+test "in a small window, the warning about unsaved rounds doesn't hide the greeting" {
+  var app = with_unsaved_rounds(app_on(:help_again))
+  expect screen_after(edit app, "", each((80, 23), (79, 24))).contains("New learner: cy.")
+}
