@@ -59,9 +59,9 @@ None.
 - The instructions say "New learner: ana." or "Welcome back, ana." for the whole sitting. In play, "ana, lesson 2 of 15" or "ana, lessons done" replaces the title, and moves on with the verdict that passes a lesson.
 - A sitting goes on as if Enter had been pressed after the last finished round, with targets drawn afresh. The round number, "Perfect rounds" and the summary's counts are for this sitting alone, and the denominators to practice are from the whole list.
 - The learner's line follows the summary: "ana, lesson 2 of 15. Rounds in all: 3. Perfect: 2. To practice: 4, 12." It has no last sentence if the list is empty, and it includes rounds that couldn't be saved.
-- A round is saved before its verdict shows. An unfinished round isn't saved, and a new learner has no record until a round is finished.
+- A round is saved before its verdict shows. An unfinished round leaves no trace, even after a hint, and a new learner has no record until a round is finished.
 - After a failed save, play goes on, and every screen says "Progress isn't being saved." That shows in full down to 40 by 10, together with the request to enlarge the window and any question about quitting. The save is tried again after each round and on stopping, even by Ctrl-C or a signal, and success clears the warning. If the last try fails, that's said on standard error, and status 0 becomes 1. Other statuses stay.
-- A bad record is one that's unreadable, cut short or impossible, or isn't a plain file. Impossible means that it has no rounds, counts that contradict each other or the practice list, or a topic that's listed twice or isn't from the lessons so far.
+- A bad record is one that's unreadable, cut short or impossible, or isn't a plain file. Impossible means that it has no rounds, has a topic that's listed twice or isn't from the lessons so far, or fails some simple checks of its counts against each other and the practice list. Those don't catch everything, so a record that's edited by hand may be accepted though no play could give it.
 - A bad record is never overwritten, and signing in is refused with status 1, naming the file.
 - A save replaces only the record that this sitting last read or wrote, compared byte for byte, or makes one if there's none. Other contents, good or bad, make it a failed save, whose reason is "records/ana.record changed during the sitting". What a save wrote before it failed counts as the sitting's own.
 - A second sitting for one learner is refused with status 1 and "ana is already playing". That goes by a lock on the empty, hidden file `records/.NAME.lock`, which stays afterward and keeps nobody out once its game has ended or been killed.

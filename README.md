@@ -53,7 +53,7 @@ Write digits, a slash and digits, with no spaces. The fraction has to be above 0
 ## Learners and their records
 A name is 1 to 12 letters (a to z) or digits, and capitals make no difference. There are no passwords. The instructions say "New learner" or "Welcome back", so a mistyped name shows at once, and quitting before a round is finished makes no record for it. Without `--learner`, nothing is saved.
 
-Each round is saved as it ends, in a folder `records` inside the one where the game is started. So **start every terminal, and the report, in the same folder,** under accounts that may all write there. Different learners can play at once, but each only on one terminal. The report can be run at any time:
+Each round is saved as it ends, in a folder `records` inside the one where the game is started. So **start every terminal, and the report, in the same folder.** It's best to use **one account for all terminals.** With several, each has to be able to write `records` and the files in it, including those that the others make. Different learners can play at once, but each only on one terminal. The report can be run at any time:
 
     ana, lesson 2 of 15. Rounds in all: 3. Perfect: 2. To practice: 4.
     bo, lesson 1 of 15. Rounds in all: 1. Perfect: 0. To practice: 5.
@@ -122,6 +122,6 @@ And otherwise:
 - A learner is either refused or has their round saved, for many mixes of modes on the folder, the record and the lock.
 - Whenever a shared drive goes away, the report is either whole or says that it can't be read.
 - Sittings and reports that race each other lose no round and add none, in simulated orders.
-- A record that's cut short at any byte is refused, by one example, and so are two dozen damaged or impossible ones. A record that's been changed into another plausible one is taken as it stands.
+- A record that's cut short at any byte is refused, by one example, and so are two dozen damaged or impossible ones. A record that's edited by hand may be accepted though no play could give it.
 - Names, the greeting, the learner's line, the refusals and the report, by examples.
 - The built program plays a round on a real terminal, and zooms 3,000 splits deep. It also refuses a second sitting, comes back after a real kill, and reports on 5,000 learners.
