@@ -92,7 +92,8 @@ These hold for any moves, in any order and at any depth. They're about the state
 The rest of keeping records is only tested:
 - Each name has a file of its own, and signing in starts from what's in it.
 - A bad record is noticed, and never overwritten.
-- A sitting starts with the record that it read as its own, and a save stops if the file changes while it's under way.
+- What a sitting counts as its own is the record that it signed in with or last saved. A save stops if the file changes while it's under way.
+- Signing in is refused if nothing could be saved.
 - Saving succeeds on a working disk. The verdict waits for it, and a failure brings the warning and a last try on stopping.
 - The lock keeps out a second sitting, and the report matches the records.
 
