@@ -127,7 +127,11 @@ pub fn save(name: Name, progress: Progress, edit own: List<Contents>) {
   }
 
   found = contents_of(name)
-  if found is some(contents) and not own.has(contents) { fail Changed { name } }
+  if found is some(contents) {
+    if not own.has(contents) { fail Changed { name } }
+    own = [contents]
+  }
+
   record = progress.to_record().into_bytes()
   Snapshot { bytes: found }.replace_if_unchanged(path_of(name), record) catch e {
     if e.reason is :changed { fail Changed { name } }

@@ -83,10 +83,17 @@ test "wherever a save fails, the next one replaces what it left, but nobody else
   if working_calls == 60 { expect Fs.failing_calls.size == failing_calls }  // No call was left out.
   Fs.failing_calls = []
 
-  // If the disk stayed away, the sitting can't know whether it left one round there or two.
   left = io.read("records/ana.record")
-  others: List<Size> = if failing_calls == 1 { [1, 2, 9] } else { [9] }
-  for rounds in others {
+  if failing_calls > 1 {
+    // The sitting can't know whether it left one round there or two, until it tries again.
+    io.save("records/ana.record", after_rounds(9).to_record())
+    expect save(ana, after_rounds(3), edit own) fails Changed { .. }
+    io.save("records/ana.record", left)
+    Fs.failing_changes = [0]
+    expect save(ana, after_rounds(3), edit own) fails io.Error { .. }
+  }
+
+  for rounds in [1, 2, 9] {
     other = after_rounds(rounds).to_record()
     if other.bytes == left { continue }
     io.save("records/ana.record", other)
