@@ -1,5 +1,5 @@
-// Rules 6 and 9 over whole sittings. The game never calls these, since they're here for their
-// claims.
+// Rules 6 and 8 of NOTES.md, over whole sittings. The game never calls these, since they're here
+// for their claims.
 part of game
 
 // Returns true unless the actions start twice as many rounds as there are troubles, and still leave
