@@ -2,7 +2,8 @@ import ./game { game_after }
 import ./name { named }
 import ./puzzle { Kind, Topic }
 
-// Case 1 of the ticket that added records. Later versions have to go on reading this.
+// Classes have records like this one on disk, so later versions have to go on reading and writing
+// it.
 const ana = `{"rounds":2,"clean_rounds":1,"lessons_passed":1,"troubles":[{"topic":{"kind":"simple","denominator":4},"rounds_owed":2}],"was_reviewing":false}`
 
 test "a record says what was played" {

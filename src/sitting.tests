@@ -10,6 +10,7 @@ import server/scenarios {
 }
 import ./main
 import ./reading { between, read_digits }
+import ./screen { enlarge_request, goal, quit_question, top_row, unsaved_warning, unwrapped }
 
 // The program on a terminal of its own.
 type Sitting { process: HostProcess, pane: tui.Pane, bytes_shown: Size = 0 }
@@ -49,13 +50,10 @@ fn Sitting.resize(edit self, columns: tui.Dimension, rows: tui.Dimension) -> Tex
   @screen()
 }
 
-const warning = "Enlarge the window to 80 by 24."
-const question = "Quit? Press y to quit, or any other key to keep playing."
-
 test "q asks first, and y then quits with the summary" with scenarios {
   scenarios.run(main.main, autostart: false, () => {
     var sitting = Sitting()
-    expect sitting.press("\r5q").contains(question) and sitting.process.exit_code() is none
+    expect sitting.press("\r5q").contains(quit_question) and sitting.process.exit_code() is none
     expect sitting.press("y").trim() == "Rounds played: 1. Perfect rounds: 1."
     expect sitting.process.exit_code() == 0
   })
@@ -114,28 +112,27 @@ test "Ctrl-C leaves the summary on the terminal, without a round in progress" wi
   })
 }
 
-fn top_row(screen: Str) -> Text { screen.lines()[0].trim() }
-
-test "the warning comes and goes as the window is resized, and the keys still work" with scenarios {
+test "the request to enlarge comes and goes with the size, and the keys still work" with scenarios {
   scenarios.run(main.main, autostart: false, () => {
     var sitting = Sitting(rows: 16)
-    expect top_row(sitting.screen()) == warning
+    expect top_row(sitting.screen()) == enlarge_request
     found = sitting.press("\r5")
-    expect found.contains("Perfect!") and top_row(found) == warning
+    expect found.contains("Perfect!") and top_row(found) == enlarge_request
     for (columns, rows) in [(79, 24), (80, 23)] {
       enlarged = sitting.resize(80, 24)
-      expect top_row(enlarged).contains("Perfect rounds: 1") and not enlarged.contains(warning)
-      expect top_row(sitting.resize(columns, rows)) == warning
+      expect top_row(enlarged).contains("Perfect rounds: 1")
+        and not enlarged.contains(enlarge_request)
+      expect top_row(sitting.resize(columns, rows)) == enlarge_request
     }
   })
 }
 
-test "the question shows whole with the warning at 40 by 10, and outlasts a resize" with scenarios {
+test "the question shows whole with the request at 40 by 10, and outlasts a resize" with scenarios {
   scenarios.run(main.main, autostart: false, () => {
     var sitting = Sitting(columns: 40, rows: 10)
     screen = sitting.press("\rq")
-    expect top_row(screen) == warning and screen.words().list().join(" ").contains(question)
-    expect sitting.resize(80, 24).contains(question)
+    expect top_row(screen) == enlarge_request and unwrapped(screen).contains(quit_question)
+    expect sitting.resize(80, 24).contains(quit_question)
     _ = sitting.press("y")
     expect sitting.process.exit_code() == 0
   })
@@ -179,7 +176,7 @@ fn refusal(arguments: Str, exit_code: Int) -> Text {
 fn keys_for_fourths(screen: Str) -> Text {
   target = between(screen, "Find ", " (")
   expect target is "1/4" | "3/4"
-  if target == "1/4" { "22" } else { "2\x1b[C2" }
+  if target == "1/4" { "22" } else { "2{right_arrow}2" }
 }
 
 const ana_after_three = "ana, lesson 2 of 15. Rounds in all: 3. Perfect: 2. To practice: 4."
@@ -321,7 +318,6 @@ test "a bad name is refused, and neither that nor a sitting with no name makes a
   })
 }
 
-const unsaved_warning = "Progress isn't being saved."
 const cy_after_one = "cy, lesson 2 of 15. Rounds in all: 1. Perfect: 1."
 
 // Returns a sitting whose first round was perfect, and couldn't be saved.
@@ -738,10 +734,10 @@ test "in a small window, the instructions say that progress isn't being saved" w
     _ = sitting.press("\r")
     write_file("records/ana.record", "x")
     instructions = sitting.press("s?")
-    expect top_row(instructions) == warning and instructions.contains(unsaved_warning)
+    expect top_row(instructions) == enlarge_request and instructions.contains(unsaved_warning)
     asked = sitting.press("q")
-    expect top_row(asked) == warning and asked.contains(unsaved_warning)
-    expect asked.words().list().join(" ").contains(question)
+    expect top_row(asked) == enlarge_request and asked.contains(unsaved_warning)
+    expect unwrapped(asked).contains(quit_question)
     _ = sitting.press("y")
     expect sitting.process.exit_code() == 1 and sitting.process.stderr() == record_changed
   })
@@ -853,10 +849,8 @@ test "whenever the shared drive goes away, the report is whole or says that it c
   })
 }
 
-fn goal(screen: Str) -> Text { screen.lines()[1].trim() }
-
-const perfect = "Found it by a shortest route. Perfect!"
-const right = "\x1b[C"
+const perfect_find = "Found it by a shortest route. Perfect!"
+const right_arrow = "\x1b[C"
 
 test "a perfect round on the teacher's fraction leads to lesson 2, and makes no file"
     with scenarios {
@@ -865,8 +859,8 @@ test "a perfect round on the teacher's fraction leads to lesson 2, and makes no 
     var sitting = Sitting("--first 7/12")
     first = sitting.press("\r")
     expect top_row(first).contains("Round 1  ") and goal(first) == "Find 7/12 (seven twelfths)."
-    verdict = sitting.press("2{right}23")
-    expect verdict.contains(perfect) and verdict.contains("Shortest:   3 splits")
+    verdict = sitting.press("2{right_arrow}23")
+    expect verdict.contains(perfect_find) and verdict.contains("Shortest:   3 splits")
     second = sitting.press("\r")
     expect top_row(second).ends_with("Round 2   Perfect rounds: 1")
     expect between(second, "/", " (") is "4" | "6" | "10"
@@ -896,8 +890,8 @@ test "the teacher's fraction is shown as written, and practiced in lowest terms"
   scenarios.run(main.main, autostart: false, () => {
     var sitting = Sitting("--first {typed}")
     expect goal(sitting.press("\r")) == "Find 6/8 (six eighths)."
-    verdict = sitting.press("2{right}2")
-    expect verdict.contains(perfect) and verdict.contains("Same point: 6/8 = 3/4 = 0.75")
+    verdict = sitting.press("2{right_arrow}2")
+    expect verdict.contains(perfect_find) and verdict.contains("Same point: 6/8 = 3/4 = 0.75")
     _ = sitting.quit("")
     expect play("--first {typed}", "\rs")
       == ["Rounds played: 1. Perfect rounds: 0. Denominators to practice: 4."]
@@ -905,12 +899,14 @@ test "the teacher's fraction is shown as written, and practiced in lowest terms"
 }
 
 test "a teacher can set the smallest denominator, and the largest" with scenarios {
-  (typed, words, keys) =
-    each(("1/2", "one half", "2"), ("99/100", "ninety-nine hundredths", "0{right.repeat(9)}0"))
+  (typed, words, keys) = each(
+    ("1/2", "one half", "2"),
+    ("99/100", "ninety-nine hundredths", "0{right_arrow.repeat(9)}0"),
+  )
   scenarios.run(main.main, autostart: false, () => {
     var sitting = Sitting("--first {typed}")
     expect goal(sitting.press("\r")) == "Find {typed} ({words})."
-    expect sitting.press(keys).contains(perfect)
+    expect sitting.press(keys).contains(perfect_find)
   })
 }
 

@@ -5,6 +5,7 @@ import ./name { named }
 import ./puzzle { Kind, Puzzle }
 import ./reading { Reading, between, read_figures, read_words }
 import ./round { played }
+import ./screen { enlarge_request, goal, quit_question, unsaved_warning, unwrapped }
 
 // Types the keys, with <, > and ^ for the arrows, and returns the text on the screen.
 fn screen_after(edit app: App, keys: Str, size: (Int, Int) = (80, 24)) -> Text {
@@ -33,21 +34,20 @@ test "a round whose target may be out of reach says so" {
   expect hunt(each(Kind.spot_any, Kind.spot_decimal), 1, 7, "").contains("press x if no tick can")
 }
 
-// Returns the question and the line below it.
-fn goal(screen: Str) -> List<Text> { screen.lines()[1..3].map(row => "{row.trim()}") }
+fn goal_and_rules(screen: Str) -> List<Text> { [goal(screen), screen.lines()[2].trim()] }
 
 test "each kind of round asks its own question, and names the splits on offer" {
-  expect goal(hunt(:simple, 3, 8, "")) == [
+  expect goal_and_rules(hunt(:simple, 3, 8, "")) == [
     "Find 3/8 (three eighths).",
     "Split into 2, 3, 5 or 10 parts. Use as few splits as you can.",
   ]
 
-  expect goal(hunt(:spot_any, 3, 8, "")) == [
+  expect goal_and_rules(hunt(:spot_any, 3, 8, "")) == [
     "Can you reach 3/8 (three eighths)?",
     "Split into 2, 3, 5 or 10. Find it, or press x if no tick can ever land on it.",
   ]
 
-  expect goal(hunt(:spot_decimal, 3, 8, "")) == [
+  expect goal_and_rules(hunt(:spot_decimal, 3, 8, "")) == [
     "Does 3/8 (three eighths) end as a decimal?",
     "Split only into 10. Find it, or press x if no tick can ever land on it.",
   ]
@@ -101,7 +101,7 @@ test "the title says when a round is for practice" {
   expect not hunt(:simple, 1, 2, "2\r").contains("practice again")
   screen = hunt(:simple, 5, 12, "s\r")
   expect screen.contains("Round 2 (practice again)   Perfect rounds: 0")
-  expect goal(screen)[0].contains("/12 (")
+  expect goal(screen).contains("/12 (")
 }
 
 test "the keys pan and zoom" {
@@ -239,7 +239,7 @@ test "the example in the instructions works" {
 
 // Returns the target in figures and in words, as the question gives it.
 fn named_target(screen: Str) -> (Text, Text) {
-  question = goal(screen)[0]
+  question = goal(screen)
   figures = question.cut_text(" (").0.words().filter(word => word[0].is_digit()).join(" ")
   (figures, between(question, "(", ")"))
 }
@@ -307,8 +307,6 @@ test "a player who goes by the screen alone wins every puzzle by the route that 
   }
 }
 
-const quit_question = "Quit? Press y to quit, or any other key to keep playing."
-
 // Each kind of screen, and the keys that lead to it when the first target is 3/5.
 table Page   | keys: Str {
   opening    | ""
@@ -370,25 +368,19 @@ test "the question can be read in full down to 40 by 10" {
   var app = App { ..app_on(each(Page.all)), asks_to_quit: true }
   for columns in 40..=81 {
     for rows in [10, 11, 16, 23, 24, 60] {
-      expect screen_after(edit app, "", (columns, rows))
-        .words()
-        .list()
-        .join(" ")
-        .contains(quit_question)
+      expect unwrapped(screen_after(edit app, "", (columns, rows))).contains(quit_question)
     }
   }
 }
 
-const warning = "Enlarge the window to 80 by 24."
-
-test "the warning takes the top row just in a small window, and is cut only if it has to be" {
+test "the request to enlarge takes the top row just in a small window, and is cut only if need be" {
   var app = App { ..app_on(each(Page.all)), asks_to_quit: each(false, true) }
   for rows in [1, 2, 10, 16, 23, 24, 25, 60] {
     expect screen_after(edit app, "", (30, rows)).lines()[0] == "Enlarge the window to 80 by 2…"
     for columns in [31, 40, 79, 80, 81, 200] {
       screen = screen_after(edit app, "", (columns, rows))
       if columns < 80 or rows < 24 {
-        expect screen.lines()[0].trim_end() == warning
+        expect screen.lines()[0].trim_end() == enlarge_request
       } else {
         expect not screen.contains("Enlarge")
       }
@@ -396,13 +388,13 @@ test "the warning takes the top row just in a small window, and is cut only if i
   }
 }
 
-test "the warning doesn't move the rows below it" {
+test "the request to enlarge doesn't move the rows below it" {
   var app = app_on(each(Page.all))
   expect screen_after(edit app, "", (80, 23)).lines()[1..4]
     == screen_after(edit app, "").lines()[1..4]
 }
 
-test "the warning and the question stand out, even without color" {
+test "the request to enlarge and the question stand out, even without color" {
   var app = App { ..app_on(each(Page.all)), asks_to_quit: true }, session = ui.Session.new((80, 16))
   rows = render(edit session, edit app).runs()
   style = rows[each(0, 15)][0].style
@@ -451,12 +443,10 @@ test "a learner's standing replaces the title, and the longest fits beside the c
   (passed, standing) = each((14, "lesson 15 of 15"), (15, "lessons done"))
   game = game_after(1, List.filled(passed, true) + List.filled(101, false))
   var app = App { game, learner: Learner { name: named("abcdefghijkl"), is_new: true } }
-  top_row = screen_after(edit app, "\r").lines()[0].words().list().join(" ")
+  top_row = unwrapped(screen_after(edit app, "\r").lines()[0])
   expect top_row
     == "abcdefghijkl, {standing} Round {passed + 102} (practice again) Perfect rounds: {passed}"
 }
-
-const unsaved_warning = "Progress isn't being saved."
 
 fn with_unsaved_rounds(take app: App) -> App {
   App { ..app, learner: Learner { name: named("cy"), is_new: true, has_unsaved_rounds: true } }
@@ -486,8 +476,8 @@ test "no window shows a verdict without the warning about unsaved rounds" {
 fn expect_every_notice(edit app: App, columns: Int, rows: Int) {
   screen = screen_after(edit app, "", (columns, rows))
   expect screen.contains(unsaved_warning)
-  expect (screen.lines()[0].trim_end() == warning) == (columns < 80 or rows < 24)
-  expect screen.words().list().join(" ").contains(quit_question) == app.asks_to_quit
+  expect (screen.lines()[0].trim_end() == enlarge_request) == (columns < 80 or rows < 24)
+  expect unwrapped(screen).contains(quit_question) == app.asks_to_quit
 }
 
 test "down to 40 by 10, every kind of screen shows all of its notices in full" {
