@@ -5,49 +5,16 @@ import sim
 import tasks
 import extra/tui
 import server/scenarios {
-  CommandResult, HostProcess, becomes_true, main_host, power_loss, read_file, remove_file,
-  run_command, set_disk_fault, start_command, write_file,
+  CommandResult, becomes_true, main_host, power_loss, read_file, remove_file, run_command,
+  set_disk_fault, start_command, write_file,
 }
 import ./main
 import ./reading { between, read_digits }
 import ./screen { enlarge_request, goal, quit_question, top_row, unsaved_warning, unwrapped }
-
-// The program on a terminal of its own.
-type Sitting { process: HostProcess, pane: tui.Pane, bytes_shown: Size = 0 }
-
-// With this seed, the first target is 3/5.
-fn Sitting.new(
-  arguments: Str = "--seed 3",
-  columns: tui.Dimension = 80,
-  rows: tui.Dimension = 24,
-) -> Sitting {
-  var sitting = Sitting {
-    process: start_command(arguments, has_terminal: true),
-    pane: tui.Pane.new(columns, rows, 0),
-  }
-
-  _ = sitting.resize(columns, rows)
-  sitting
-}
-
-// Lets the program catch up, and returns what the terminal then shows.
-fn Sitting.screen(edit self) -> Text {
-  _ = tasks.sleep(1s)
-  output = @process.terminal_output()
-  _ = @pane.push(output.bytes[@bytes_shown..])
-  @bytes_shown = output.size
-  @pane.frame(0).text()
-}
-
-fn Sitting.press(edit self, keys: Str) -> Text {
-  @process.type_text(keys)
-  @screen()
-}
-
-fn Sitting.resize(edit self, columns: tui.Dimension, rows: tui.Dimension) -> Text {
-  @pane.resize(columns, rows)
-  @process.resize(columns, rows)
-  @screen()
+import ./sittings/helpers {
+  Sitting, ana_after_three, ana_record, changes_to_disk, cut_record, expect_report,
+  keys_for_fourths, link_to_shared_drive, move, play, record_changed, refusal, right_arrow,
+  rounds_reported, sign_in,
 }
 
 test "q asks first, and y then quits with the summary" with scenarios {
@@ -151,36 +118,6 @@ test "sittings with no seed don't all start on the same target" with scenarios {
   })
 }
 
-// Plays the keys and quits, and returns what's left on the terminal.
-fn Sitting.quit(edit self, keys: Str) -> List<Text> {
-  printed = @press("{keys}qy")
-  expect @process.exit_code() == 0
-  printed.trim().lines().map(line => "{line.trim()}")
-}
-
-fn play(arguments: Str, keys: Str) -> List<Text> {
-  var sitting = Sitting(arguments)
-  sitting.quit(keys)
-}
-
-// Returns what's said on standard error, which has to come before the screen opens.
-fn refusal(arguments: Str, exit_code: Int) -> Text {
-  process = start_command(arguments, has_terminal: true)
-  expect process.wait_for_exit(1s) == exit_code and not process.terminal_output().contains("\x1b")
-  without_terminal = run_command(arguments)
-  expect without_terminal.exit_code == exit_code and without_terminal.stdout == ""
-  without_terminal.stderr
-}
-
-// The keys that find 1/4 or 3/4, whichever the screen asks for.
-fn keys_for_fourths(screen: Str) -> Text {
-  target = between(screen, "Find ", " (")
-  expect target is "1/4" | "3/4"
-  if target == "1/4" { "22" } else { "2{right_arrow}2" }
-}
-
-const ana_after_three = "ana, lesson 2 of 15. Rounds in all: 3. Perfect: 2. To practice: 4."
-
 test "a learner comes back to the same lesson, practice list and turn" with scenarios {
   scenarios.run(main.main, autostart: false, () => {
     var first = Sitting("--learner Ana --seed 3")
@@ -276,14 +213,6 @@ test "a second sitting is refused, while other learners play" with scenarios {
   })
 }
 
-// Returns what's left of it.
-fn cut_record(path: Str, percent_kept: Int) -> Text {
-  whole = read_file(path) else panic("{path} wasn't saved")
-  cut = whole.first_bytes(whole.size * percent_kept / 100)
-  write_file(path, cut)
-  cut
-}
-
 test "a record that's cut short refuses the sitting, and is left as it was" with scenarios {
   percent_kept = each(50, 0)
   scenarios.run(main.main, autostart: false, () => {
@@ -301,8 +230,6 @@ test "signing in is refused if there's no folder to keep the lock in" with scena
     expect refusal("--learner bo", 1).contains("records") and read_file("records") == "a file"
   })
 }
-
-fn changes_to_disk() -> Int { main_host().edit_disk(disk => disk.changes_tried) }
 
 test "a bad name is refused, and neither that nor a sitting with no name makes a file"
     with scenarios {
@@ -407,12 +334,6 @@ test "a verdict isn't shown while a slow disk is still saving its round" with sc
   })
 }
 
-fn expect_report(exit_code: Int, lines: [Text]) {
-  before = changes_to_disk()
-  expect run_command("--report") == CommandResult { exit_code, stdout: "{lines.join("\n")}\n" }
-  expect changes_to_disk() == before
-}
-
 const class_report: List<Text> = [
   "40712, lesson 1 of 15. Rounds in all: 1. Perfect: 0. To practice: 5.",
   ana_after_three,
@@ -489,15 +410,6 @@ test "the report is refused with a learner or a seed, or if the folder can't be 
   })
 }
 
-// Returns how many rounds the report gives this learner, whose record mustn't be bad.
-fn rounds_reported(name: Str) -> Int {
-  printed = run_command("--report")
-  expect printed.exit_code == 0
-  line =
-    printed.stdout.lines().first_where(each_line => each_line.starts_with("{name},")) else return 0
-  read_digits(between(line, "Rounds in all: ", "."))
-}
-
 test "whatever fails, a verdict that's seen with no warning is counted exactly once"
     with scenarios {
   set_time_limit(120s)
@@ -555,13 +467,6 @@ fn replace_folder_with_copy() {
     for (file, contents) in files { io.save("records/{file}", contents) }
   })
 }
-
-const sign_in = "--learner ana --seed 3"
-
-const record_changed =
-  "expedition: ana's progress wasn't saved: records/ana.record changed during the sitting\n"
-
-fn ana_record() -> Text? { read_file("records/ana.record") }
 
 test "a sitting that has lost its lock doesn't save over a second one's rounds" with scenarios {
   scenarios.run(main.main, autostart: false, () => {
@@ -802,15 +707,6 @@ test "whatever the modes, a learner is either refused or has their round saved" 
   })
 }
 
-fn link_to_shared_drive() {
-  main_host().run_function(() => {
-    io.make_folders("share")
-    file_details.make_symlink("share", "records")
-  })
-}
-
-fn move(from: Path, to: Path) { main_host().run_function(() => io.rename(from, to)) }
-
 const drive_is_away = CommandResult {
   exit_code: 1,
   stderr: "expedition: records can't be read: it's a link that leads nowhere\n",
@@ -850,7 +746,6 @@ test "whenever the shared drive goes away, the report is whole or says that it c
 }
 
 const perfect_find = "Found it by a shortest route. Perfect!"
-const right_arrow = "\x1b[C"
 
 test "a perfect round on the teacher's fraction leads to lesson 2, and makes no file"
     with scenarios {
