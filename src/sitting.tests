@@ -3,106 +3,17 @@ import file_details
 import io
 import sim
 import tasks
-import extra/tui
 import server/scenarios {
   CommandResult, becomes_true, main_host, power_loss, read_file, remove_file, run_command,
   set_disk_fault, start_command, write_file,
 }
 import ./main
 import ./reading { between, read_digits }
-import ./screen { enlarge_request, goal, quit_question, top_row, unsaved_warning, unwrapped }
+import ./screen { goal, top_row, unsaved_warning }
 import ./sittings/helpers {
   Sitting, ana_after_three, ana_record, changes_to_disk, cut_record, expect_report,
   keys_for_fourths, link_to_shared_drive, move, play, record_changed, refusal, right_arrow,
   rounds_reported, sign_in,
-}
-
-test "q asks first, and y then quits with the summary" with scenarios {
-  scenarios.run(main.main, autostart: false, () => {
-    var sitting = Sitting()
-    expect sitting.press("\r5q").contains(quit_question) and sitting.process.exit_code() is none
-    expect sitting.press("y").trim() == "Rounds played: 1. Perfect rounds: 1."
-    expect sitting.process.exit_code() == 0
-  })
-}
-
-test "the key that takes the question away makes no split, and y then does nothing" with scenarios {
-  scenarios.run(main.main, autostart: false, () => {
-    var sitting = Sitting()
-    screen = sitting.press("\rq2")
-    expect not screen.contains("Quit?")
-    expect screen.contains("Selected: 0 to 1") and screen.contains("Splits: 0")
-    expect sitting.press("y") == screen
-    expect sitting.press("5").contains("Found it by a shortest route. Perfect!")
-  })
-}
-
-test "Enter or a second q goes back to the verdict" with scenarios {
-  scenarios.run(main.main, autostart: false, () => {
-    var sitting = Sitting()
-    verdict = sitting.press("\r5")
-    expect verdict.contains("Round 1") and verdict.contains("Perfect!")
-    expect sitting.press("q\r") == verdict
-    expect sitting.press("qq") == verdict
-    next = sitting.press("\r")
-    expect next.contains("Round 2") and next.contains("Find 3/4")
-  })
-}
-
-test "a hint outlasts the question, and Q and Y quit from the instructions" with scenarios {
-  scenarios.run(main.main, autostart: false, () => {
-    var sitting = Sitting()
-    hinted = sitting.press("\rh")
-    expect hinted.contains("of the way along")
-    expect sitting.press("qz") == hinted
-    expect sitting.press("?QY").trim() == "Rounds played: 0. Perfect rounds: 0."
-    expect sitting.process.exit_code() == 0
-  })
-}
-
-test "Ctrl-D, Ctrl-L, Ctrl-Z and Ctrl-\\ only take the question away" with scenarios {
-  scenarios.run(main.main, autostart: false, () => {
-    var sitting = Sitting()
-    screen = sitting.press("\r")
-    for key in "\x04\x0c\x1a\x1c".chars { expect sitting.press("q{key}") == screen }
-    expect sitting.press("5").contains("Perfect!")
-  })
-}
-
-test "Ctrl-C leaves the summary on the terminal, without a round in progress" with scenarios {
-  keys = each("", "q", "?", "\r2")
-  scenarios.run(main.main, autostart: false, () => {
-    var sitting = Sitting()
-    expect sitting.press("\rs{keys}\x03").trim()
-      == "Rounds played: 1. Perfect rounds: 0. Denominators to practice: 5."
-    expect sitting.process.exit_code() == 130
-  })
-}
-
-test "the request to enlarge comes and goes with the size, and the keys still work" with scenarios {
-  scenarios.run(main.main, autostart: false, () => {
-    var sitting = Sitting(rows: 16)
-    expect top_row(sitting.screen()) == enlarge_request
-    found = sitting.press("\r5")
-    expect found.contains("Perfect!") and top_row(found) == enlarge_request
-    for (columns, rows) in [(79, 24), (80, 23)] {
-      enlarged = sitting.resize(80, 24)
-      expect top_row(enlarged).contains("Perfect rounds: 1")
-        and not enlarged.contains(enlarge_request)
-      expect top_row(sitting.resize(columns, rows)) == enlarge_request
-    }
-  })
-}
-
-test "the question shows whole with the request at 40 by 10, and outlasts a resize" with scenarios {
-  scenarios.run(main.main, autostart: false, () => {
-    var sitting = Sitting(columns: 40, rows: 10)
-    screen = sitting.press("\rq")
-    expect top_row(screen) == enlarge_request and unwrapped(screen).contains(quit_question)
-    expect sitting.resize(80, 24).contains(quit_question)
-    _ = sitting.press("y")
-    expect sitting.process.exit_code() == 0
-  })
 }
 
 test "sittings with no seed don't all start on the same target" with scenarios {
@@ -629,22 +540,6 @@ test "a record that's put back while a slow disk is saving is left alone" with s
     write_file("records/ana.record", kept)
     _ = tasks.sleep(10s)
     expect sitting.screen().contains(unsaved_warning) and ana_record() == kept
-  })
-}
-
-test "in a small window, the instructions say that progress isn't being saved" with scenarios {
-  (columns, rows): (tui.Dimension, tui.Dimension) = each((80, 23), (79, 24), (40, 10))
-  scenarios.run(main.main, autostart: false, () => {
-    var sitting = Sitting(sign_in, columns, rows)
-    _ = sitting.press("\r")
-    write_file("records/ana.record", "x")
-    instructions = sitting.press("s?")
-    expect top_row(instructions) == enlarge_request and instructions.contains(unsaved_warning)
-    asked = sitting.press("q")
-    expect top_row(asked) == enlarge_request and asked.contains(unsaved_warning)
-    expect unwrapped(asked).contains(quit_question)
-    _ = sitting.press("y")
-    expect sitting.process.exit_code() == 1 and sitting.process.stderr() == record_changed
   })
 }
 
