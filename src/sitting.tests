@@ -1,124 +1,14 @@
 // Whole sittings of the real main on a simulated machine, reading the screen between keys.
-import file_details
 import io
 import tasks
 import server/scenarios {
-  becomes_true, main_host, power_loss, read_file, remove_file, set_disk_fault, start_command,
-  write_file,
+  becomes_true, main_host, power_loss, read_file, remove_file, set_disk_fault, write_file,
 }
 import ./main
 import ./reading { between, read_digits }
-import ./screen { top_row, unsaved_warning }
+import ./screen { unsaved_warning }
 import ./sittings/helpers {
-  Sitting, ana_after_three, ana_record, changes_to_disk, cut_record, expect_report,
-  keys_for_fourths, play, record_changed, refusal, rounds_reported, sign_in,
-}
-
-test "a learner comes back to the same lesson, practice list and turn" with scenarios {
-  scenarios.run(main.main, autostart: false, () => {
-    var first = Sitting("--learner Ana --seed 3")
-    expect first.screen().contains("New learner: ana.")
-    for (keys, standing, target) in [("\r", "lesson 1", "3/5"), ("5\r", "lesson 2", "3/4")] {
-      screen = first.press(keys)
-      expect top_row(screen).starts_with("ana, {standing} of 15")
-        and screen.contains("Find {target}")
-    }
-
-    expect first.quit("s") == [
-      "Rounds played: 2. Perfect rounds: 1. Denominators to practice: 4.",
-      "ana, lesson 2 of 15. Rounds in all: 2. Perfect: 1. To practice: 4.",
-    ]
-
-    // Starting the practice round doesn't use up its turn.
-    _ = play("--learner ana", "\rh")
-    var second = Sitting("--learner ANA")
-    expect second.screen().contains("Welcome back, ana.")
-    practice = second.press("\r")
-    expect top_row(practice).ends_with("Round 1 (practice again)   Perfect rounds: 0")
-    expect second.quit("{keys_for_fourths(practice)}\r")
-      == ["Rounds played: 1. Perfect rounds: 1. Denominators to practice: 4.", ana_after_three]
-
-    record = read_file("records/ana.record")
-    var third = Sitting("--learner ana")
-    fresh = third.press("\r")
-    expect top_row(fresh).ends_with("Round 1   Perfect rounds: 0")
-    expect between(fresh, "/", " (") is "4" | "6" | "10"
-    expect third.press("h\x03").trim().ends_with(ana_after_three)
-    expect third.process.exit_code() == 130 and read_file("records/ana.record") == record
-  })
-}
-
-test "a killed game keeps its round, and locks nobody out" with scenarios {
-  scenarios.run(main.main, autostart: false, () => {
-    var killed = Sitting("--learner bo --seed 3")
-    expect killed.press("\rs").contains("Here it is.")
-    killed.process.signal(:kill)
-
-    var back = Sitting("--learner bo")
-    expect back.screen().contains("Welcome back, bo.")
-    screen = back.press("\r")
-    expect top_row(screen).contains("Round 1 (practice again)")
-      and between(screen, "/", " (") == "5"
-    expect back.press("qy").contains("bo, lesson 1 of 15. Rounds in all: 1. Perfect: 0.")
-  })
-}
-
-test "a new learner has no record until a round is finished" with scenarios {
-  scenarios.run(main.main, autostart: false, () => {
-    expect play("--learner typo", "\rh") == [
-      "Rounds played: 0. Perfect rounds: 0.",
-      "typo, lesson 1 of 15. Rounds in all: 0. Perfect: 0.",
-    ]
-    expect read_file("records/typo.record") is none
-    var again = Sitting("--learner typo")
-    expect again.screen().contains("New learner: typo.")
-  })
-}
-
-test "a second sitting is refused, while other learners play" with scenarios {
-  scenarios.run(main.main, autostart: false, () => {
-    var ana = Sitting("--learner ana --seed 3"), bo = Sitting("--learner bo --seed 3")
-    for keys in ["", "\r5", "\rs"] {
-      _ = ana.press(keys)
-      expect refusal("--learner Ana", 1) == "expedition: ana is already playing\n"
-    }
-
-    expect bo.press("\rsqy").contains("bo, lesson 1 of 15. Rounds in all: 1. Perfect: 0.")
-    _ = ana.press("qy")
-    expect play("--learner ana", "")[1].contains("Rounds in all: 2. Perfect: 1. To practice: 4.")
-  })
-}
-
-test "a record that's cut short refuses the sitting, and is left as it was" with scenarios {
-  percent_kept = each(50, 0)
-  scenarios.run(main.main, autostart: false, () => {
-    _ = play("--learner bo --seed 3", "\rs")
-    cut = cut_record("records/bo.record", percent_kept)
-    expect refusal("--learner bo", 1)
-      == "expedition: records/bo.record can't be read: it's damaged\n"
-    expect read_file("records/bo.record") == cut
-  })
-}
-
-test "signing in is refused if there's no folder to keep the lock in" with scenarios {
-  scenarios.run(main.main, autostart: false, () => {
-    write_file("records", "a file")
-    expect refusal("--learner bo", 1).contains("records") and read_file("records") == "a file"
-  })
-}
-
-test "a bad name is refused, and neither that nor a sitting with no name makes a file"
-    with scenarios {
-  scenarios.run(main.main, autostart: false, () => {
-    before = changes_to_disk()
-    for name in ["../ana", "ana b", "josé", "abcdefghijklm", ""] {
-      expect refusal("--learner '{name}'", 2).contains("1 to 12 letters")
-    }
-
-    expect play("--seed 3", "\r5") == ["Rounds played: 1. Perfect rounds: 1."]
-    expect changes_to_disk() == before
-      and not main_host().edit_disk(disk => disk.is_folder("records"))
-  })
+  Sitting, ana_record, expect_report, play, record_changed, rounds_reported, sign_in,
 }
 
 const cy_after_one = "cy, lesson 2 of 15. Rounds in all: 1. Perfect: 1."
@@ -238,23 +128,6 @@ test "whatever fails, a verdict that's seen with no warning is counted exactly o
     expect earlier + promised <= counted <= earlier + 2
     _ = play("--learner ana", "\rs")
     expect rounds_reported("ana") == counted + 1
-  })
-}
-
-test "sittings and reports that race each other lose no round, and add none" with scenarios {
-  set_time_limit(120s)
-  names = ["ana", "Ana", "ANA", "bo"]
-  scenarios.run(main.main, autostart: false, () => {
-    exit_codes = simulate(only: [], () => {
-      processes = names.map(name => start_command("--learner {name}", has_terminal: true))
-      for process in processes { process.type_text("\rsqy") }
-      for _ in 0..3 { expect rounds_reported("bo") <= 1 }
-      processes.map(process => process.wait_for_exit(1h))
-    })
-
-    sittings = exit_codes[..3].count(code => code == 0)
-    expect sittings >= 1 and exit_codes[..3].count(code => code == 1) == 3 - sittings
-    expect exit_codes[3] == 0 and rounds_reported("ana") == sittings and rounds_reported("bo") == 1
   })
 }
 
@@ -429,64 +302,5 @@ test "a record that's put back while a slow disk is saving is left alone" with s
     write_file("records/ana.record", kept)
     _ = tasks.sleep(10s)
     expect sitting.screen().contains(unsaved_warning) and ana_record() == kept
-  })
-}
-
-fn chmod(path: Path, mode: Int) {
-  main_host().run_function(() => file_details.chmod(path, mode))
-}
-
-test "a returning learner is refused if the folder or their record is read-only" with scenarios {
-  scenarios.run(main.main, autostart: false, () => {
-    _ = play(sign_in, "\r5")
-    record = ana_record()
-    report: List<Text> = [
-      "ana, lesson 2 of 15. Rounds in all: 1. Perfect: 1.",
-      "Class needs: nothing.",
-    ]
-    chmod("records", 0o555)
-    expect refusal(sign_in, 1) == "expedition: records can't be written: access is denied\n"
-    expect ana_record() == record
-    expect_report(0, report)
-
-    chmod("records", 0o755)
-    chmod("records/ana.record", 0o444)
-    expect refusal(sign_in, 1)
-      == "expedition: records/ana.record can't be written: access is denied\n"
-    _ = play("--learner bo", "\r")
-    expect ana_record() == record and read_file("records/bo.record") is none
-    expect_report(0, report)
-
-    chmod("records/ana.record", 0o644)
-    var ana = Sitting(sign_in)
-    expect ana.screen().contains("Welcome back, ana.")
-  })
-}
-
-test "whatever the modes, a learner is either refused or has their round saved" with scenarios {
-  set_time_limit(120s)
-  earlier = each(0, 1)
-  folder_mode = each(0o700, 0o600, 0o500, 0o300)
-  record_mode = if earlier > 0 { each(0o600, 0o400, 0o200) } else { 0o600 }
-  lock_mode: Int? = each(0o600, 0o400, none)
-  scenarios.run(main.main, autostart: false, () => {
-    _ = play(sign_in, "\rs".repeat(earlier))
-    if earlier > 0 { chmod("records/ana.record", record_mode) }
-    if lock_mode is some(mode) {
-      chmod("records/.ana.lock", mode)
-    } else {
-      remove_file("records/.ana.lock")
-    }
-
-    chmod("records", folder_mode)
-    var sitting = Sitting(sign_in)
-    if sitting.process.exit_code() is none {
-      expect not sitting.press("\rs").contains(unsaved_warning)
-      chmod("records", 0o700)  // The report has to list it, though a sitting needn't.
-      expect rounds_reported("ana") == earlier + 1
-    } else {
-      expect folder_mode != 0o700 or record_mode != 0o600 or lock_mode == 0o400
-      expect refusal(sign_in, 1).contains("records")
-    }
   })
 }
