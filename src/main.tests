@@ -1,4 +1,7 @@
-// These tests run the real main on a fake terminal. Time is simulated, so waiting takes no time.
+// These tests call main directly, on fake ports, where those in sittings/ start it as a process and
+// see only its output and its files. So these can check that the terminal's mode is put back, and
+// which signal the program exits by. `stet test --thorough` also runs them again with damaged
+// arguments and keys, which it doesn't do for a process. Time is simulated, so waiting takes none.
 import sockets { FakeSignals }
 import system { FakeEnv, FakeLog, FakeStdin, FakeStdout }
 import unix { FakeTerminal }

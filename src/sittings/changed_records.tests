@@ -1,10 +1,10 @@
-// Whole sittings of the real main on a simulated machine, reading the screen between keys.
+// A record that a teacher or a second sitting changes while its learner is playing.
 import io
 import tasks
 import server/scenarios { becomes_true, main_host, remove_file, set_disk_fault, write_file }
-import ./main
-import ./screen { unsaved_warning }
-import ./sittings/helpers {
+import /src/main
+import /src/screen { unsaved_warning }
+import ./helpers {
   Sitting, ana_record, expect_report, play, record_changed, rounds_reported, sign_in,
 }
 
@@ -50,6 +50,20 @@ test "a record that's put back during a sitting is left alone, until it's delete
 
     remove_file("records/ana.record")
     expect not sitting.press("\rs").contains(unsaved_warning) and rounds_reported("ana") == 3
+  })
+}
+
+test "a record that's put back while a slow disk is saving is left alone" with scenarios {
+  scenarios.run(main.main, autostart: false, () => {
+    var sitting = Sitting(sign_in)
+    _ = sitting.press("\rs")
+    kept = ana_record() else panic("it wasn't saved")
+    _ = sitting.press("\rs")
+    set_disk_fault(:slow(2s))
+    _ = sitting.press("\rs")
+    write_file("records/ana.record", kept)
+    _ = tasks.sleep(10s)
+    expect sitting.screen().contains(unsaved_warning) and ana_record() == kept
   })
 }
 
@@ -165,19 +179,5 @@ test "of two sittings that end a round at once, one saves and the other is told"
     })
 
     expect exit_codes.sorted() == [0, 1] and rounds_reported("ana") == earlier + 2
-  })
-}
-
-test "a record that's put back while a slow disk is saving is left alone" with scenarios {
-  scenarios.run(main.main, autostart: false, () => {
-    var sitting = Sitting(sign_in)
-    _ = sitting.press("\rs")
-    kept = ana_record() else panic("it wasn't saved")
-    _ = sitting.press("\rs")
-    set_disk_fault(:slow(2s))
-    _ = sitting.press("\rs")
-    write_file("records/ana.record", kept)
-    _ = tasks.sleep(10s)
-    expect sitting.screen().contains(unsaved_warning) and ana_record() == kept
   })
 }
