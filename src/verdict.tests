@@ -29,6 +29,16 @@ test "a longer route is counted in full, and gives the target another name" {
   ]
 }
 
+test "a long route is cut short, and the name that it gives is left out past six digits" {
+  expect told(:simple, 1, 2, "5>>".repeat(7) + "2") == [
+    "Found it, in 7 splits more than it needs.",
+    "Your route: 8 splits (5, 5, 5, 5, 5, 5, ...).",
+    "Shortest:   1 split (2).",
+    "Same point: 1/2 = 78125/156250 = 0.5",
+  ]
+  expect told(:simple, 1, 2, "5>>".repeat(9) + "2").last() == "Same point: 1/2 = 0.5"
+}
+
 test "giving up shows the route" {
   expect told(:spot_decimal, 3, 8, "s") == [
     "Here it is.",

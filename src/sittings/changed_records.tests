@@ -1,11 +1,13 @@
 // A record that a teacher or a second sitting changes while its learner is playing.
 import io
 import tasks
-import server/scenarios { becomes_true, main_host, remove_file, set_disk_fault, write_file }
+import server/scenarios {
+  becomes_true, main_host, read_file, remove_file, set_disk_fault, write_file,
+}
 import /src/main
 import /src/screen { unsaved_warning }
 import ./helpers {
-  Sitting, ana_record, expect_report, play, record_changed, rounds_reported, sign_in,
+  Sitting, ana_record, expect_report, move, play, record_changed, rounds_reported, sign_in,
 }
 
 // As `cp -r records copy; rm -r records; mv copy records` does, this leaves the locks behind.
@@ -67,6 +69,8 @@ test "a record that's put back while a slow disk is saving is left alone" with s
   })
 }
 
+const ana_after_two = "ana, lesson 2 of 15. Rounds in all: 2. Perfect: 1. To practice: 4."
+
 test "a copy of the record with the same contents is saved over" with scenarios {
   scenarios.run(main.main, autostart: false, () => {
     var sitting = Sitting(sign_in)
@@ -74,10 +78,35 @@ test "a copy of the record with the same contents is saved over" with scenarios 
     replace_folder_with_copy()
     expect not sitting.press("s").contains(unsaved_warning)
     _ = sitting.quit("")
-    expect_report(0, [
-      "ana, lesson 2 of 15. Rounds in all: 2. Perfect: 1. To practice: 4.",
-      "Class needs: 4 (1 learner).",
-    ])
+    expect_report(0, [ana_after_two, "Class needs: 4 (1 learner)."])
+  })
+}
+
+// Returns a sitting whose second round couldn't be saved, because its record now holds "x".
+fn with_damaged_record() -> Sitting {
+  var sitting = Sitting(sign_in)
+  _ = sitting.press("\r5\r")
+  write_file("records/ana.record", "x")
+  expect sitting.press("s").contains(unsaved_warning)
+  sitting
+}
+
+test "once a changed record is renamed, quitting saves the whole sitting" with scenarios {
+  scenarios.run(main.main, autostart: false, () => {
+    var sitting = with_damaged_record()
+    move("records/ana.record", "records/ana.old")
+    _ = sitting.quit("")
+    expect sitting.process.stderr() == "" and read_file("records/ana.old") == "x"
+    expect_report(0, [ana_after_two, "Class needs: 4 (1 learner)."])
+  })
+}
+
+test "Ctrl-C leaves a changed record alone, says so, and keeps its own status" with scenarios {
+  scenarios.run(main.main, autostart: false, () => {
+    var sitting = with_damaged_record()
+    expect sitting.press("\x03").trim().ends_with(ana_after_two)
+    expect sitting.process.exit_code() == 130 and sitting.process.stderr() == record_changed
+    expect ana_record() == "x"
   })
 }
 

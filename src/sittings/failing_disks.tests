@@ -1,9 +1,11 @@
-// Saving on a disk that's full, slow or failing.
+// Saving on a disk that's full, slow, failing or away.
 import server/scenarios { becomes_true, main_host, power_loss, read_file, set_disk_fault }
 import /src/main
 import /src/reading { between, read_digits }
 import /src/screen { unsaved_warning }
-import ./helpers { Sitting, expect_report, play, rounds_reported }
+import ./helpers {
+  Sitting, expect_report, link_to_shared_drive, move, play, refusal, rounds_reported, sign_in,
+}
 
 const cy_after_one = "cy, lesson 2 of 15. Rounds in all: 1. Perfect: 1."
 
@@ -91,6 +93,26 @@ test "a verdict isn't shown while a slow disk is still saving its round" with sc
     set_disk_fault(:ok)
     main_host().start()
     expect play("--learner cy", "")[1] == cy_after_one
+  })
+}
+
+test "while the shared drive is away nobody signs in, and saving goes on once it's back"
+    with scenarios {
+  scenarios.run(main.main, autostart: false, () => {
+    link_to_shared_drive()
+    var sitting = Sitting(sign_in)
+    _ = sitting.press("\r5\r")
+    move("share", "away")
+    expect sitting.press("s").contains(unsaved_warning)
+    expect refusal("--learner bo", 1).contains("records")
+    expect not main_host().edit_disk(disk => disk.is_folder("share") or disk.is_folder("records"))
+
+    move("away", "share")
+    expect not sitting.press("\rs").contains(unsaved_warning)
+    expect_report(0, [
+      "ana, lesson 2 of 15. Rounds in all: 3. Perfect: 1. To practice: 4.",
+      "Class needs: 4 (1 learner).",
+    ])
   })
 }
 

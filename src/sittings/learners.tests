@@ -3,7 +3,7 @@ import file_details
 import server/scenarios { main_host, read_file, remove_file, start_command, write_file }
 import /src/main
 import /src/reading { between }
-import /src/screen { top_row, unsaved_warning }
+import /src/screen { goal, top_row, unsaved_warning, unwrapped }
 import ./helpers {
   Sitting, ana_after_three, ana_record, changes_to_disk, cut_record, expect_report,
   keys_for_fourths, play, refusal, rounds_reported, sign_in,
@@ -40,6 +40,41 @@ test "a learner comes back to the same lesson, practice list and turn" with scen
     expect between(fresh, "/", " (") is "4" | "6" | "10"
     expect third.press("h\x03").trim().ends_with(ana_after_three)
     expect third.process.exit_code() == 130 and read_file("records/ana.record") == record
+  })
+}
+
+const after_practice =
+  `{"rounds":4,"clean_rounds":3,"lessons_passed":1,"troubles":[],"was_reviewing":true}`
+
+test "a round is called practice until its verdict is gone, and the record says so" with scenarios {
+  scenarios.run(main.main, autostart: false, () => {
+    var sitting = Sitting(sign_in)
+    expect top_row(sitting.press("\rs")).ends_with("Round 1   Perfect rounds: 0")
+
+    // The last of these rounds empties the practice list.
+    expect unwrapped(top_row(sitting.press("\r5\r3\r5")))
+      == "ana, lesson 2 of 15 Round 4 (practice again) Perfect rounds: 3"
+    expect sitting.quit("") == [
+      "Rounds played: 4. Perfect rounds: 3.",
+      "ana, lesson 2 of 15. Rounds in all: 4. Perfect: 3.",
+    ]
+    expect ana_record() == after_practice
+  })
+}
+
+test "a learner who stopped after practice comes back to new material" with scenarios {
+  scenarios.run(main.main, autostart: false, () => {
+    write_file("records/ana.record", after_practice)
+    var sitting = Sitting(sign_in)
+    expect sitting.screen().contains("Welcome back, ana.")
+    first = sitting.press("\r")
+    expect top_row(first).ends_with("Round 1   Perfect rounds: 0")
+    expect goal(first) == "Find 7/10 (seven tenths)."
+    second = sitting.press("s\r")
+    expect top_row(second).contains("Round 2 (practice again)")
+    expect goal(second) == "Find 1/10 (one tenth)."
+    expect sitting.quit("").last()
+      == "ana, lesson 2 of 15. Rounds in all: 5. Perfect: 3. To practice: 10."
   })
 }
 
