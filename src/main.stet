@@ -81,7 +81,10 @@ fn play(take app: App) -> u8 {
 }
 
 fn play_as(name: Name, seed: Int) -> u8 {
-  // The lock comes first, so that no sitting is still saving when the record is read.
+  // The lock comes first, so that no other sitting is still saving when the record is read. If one
+  // were, this one would start from a stale record, and could never save.
+  claim before records.load(loaded) { records.lock(loaded) returned _ }
+
   _lock = records.lock(name)
   saved = records.load(name)
   records.check_writable(name)

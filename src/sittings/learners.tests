@@ -1,6 +1,8 @@
 // Signing in: what a learner comes back to, and who is refused.
 import file_details
+import sim
 import server/scenarios { main_host, read_file, remove_file, start_command, write_file }
+import /src/game { game_after }
 import /src/main
 import /src/reading { between }
 import /src/screen { goal, top_row, unsaved_warning, unwrapped }
@@ -105,12 +107,14 @@ test "a new learner has no record until a round is finished" with scenarios {
   })
 }
 
+const already_playing = "expedition: ana is already playing\n"
+
 test "a second sitting is refused, while other learners play" with scenarios {
   scenarios.run(main.main, autostart: false, () => {
     var ana = Sitting("--learner ana --seed 3"), bo = Sitting("--learner bo --seed 3")
     for keys in ["", "\r5", "\rs"] {
       _ = ana.press(keys)
-      expect refusal("--learner Ana", 1) == "expedition: ana is already playing\n"
+      expect refusal("--learner Ana", 1) == already_playing
     }
 
     expect bo.press("\rsqy").contains("bo, lesson 1 of 15. Rounds in all: 1. Perfect: 0.")
@@ -119,20 +123,51 @@ test "a second sitting is refused, while other learners play" with scenarios {
   })
 }
 
+test "a learner who signs in as her other sitting ends is refused, or starts from its last round"
+    with scenarios {
+  operation = each(1..=20)
+  scenarios.run(main.main, autostart: false, () => {
+    var first = Sitting(sign_in)
+    _ = first.press("\rs")
+
+    // The pause holds both sittings still, so the test saves the first one's last round for it.
+    (started, ended) = sim.pause_at_file_operation(
+      operation,
+      1m,
+      () => Sitting(sign_in),
+      _ => {
+        write_file("records/ana.record", game_after(3, [false, false]).progress.to_record())
+        first.process.signal(:kill)
+      },
+    )
+
+    if operation == 20 { expect ended is none }  // So no operation was left out.
+
+    var second = started
+    if second.process.exit_code() is none {
+      expect not second.press("\rs").contains(unsaved_warning) and rounds_reported("ana") == 3
+    } else {
+      expect second.process.stderr() == already_playing
+    }
+  })
+}
+
 test "sittings and reports that race each other lose no round, and add none" with scenarios {
   set_time_limit(120s)
   names = ["ana", "Ana", "ANA", "bo"]
   scenarios.run(main.main, autostart: false, () => {
-    exit_codes = simulate(only: [], () => {
+    endings = simulate(only: [], () => {
       processes = names.map(name => start_command("--learner {name}", has_terminal: true))
       for process in processes { process.type_text("\rsqy") }
       for _ in 0..3 { expect rounds_reported("bo") <= 1 }
-      processes.map(process => process.wait_for_exit(1h))
+      processes.map(process => (process.wait_for_exit(1h) else -1, process.stderr()))
     })
 
-    sittings = exit_codes[..3].count(code => code == 0)
-    expect sittings >= 1 and exit_codes[..3].count(code => code == 1) == 3 - sittings
-    expect exit_codes[3] == 0 and rounds_reported("ana") == sittings and rounds_reported("bo") == 1
+    // A sitting that got in and then couldn't save would exit with 1 too, so the reason matters.
+    sittings = endings[..3].count(ending => ending.0 == 0)
+    refused = endings[..3].count(ending => ending.0 == 1 and ending.1 == already_playing)
+    expect sittings >= 1 and sittings + refused == 3
+    expect endings[3].0 == 0 and rounds_reported("ana") == sittings and rounds_reported("bo") == 1
   })
 }
 
