@@ -7,7 +7,7 @@ import ./puzzle { Kind, Puzzle, Topic }
 
 data Lesson { kind: Kind, denominators: List<Int> }
 
-// A clean round moves on to the next lesson. After the last, they come in any order.
+// A perfect round moves on to the next lesson. After the last, they come in any order.
 const lessons: List<Lesson> = [
   Lesson { kind: :simple, denominators: [2, 3, 5] },
   Lesson { kind: :simple, denominators: [4, 6, 10] },
@@ -34,7 +34,7 @@ pub fn is_taught_by(topic: Topic, lessons_passed: Size) -> Bool {
     .any(lesson => lesson.kind == topic.kind and lesson.denominators.has(topic.denominator))
 }
 
-// How many clean rounds in a row it takes to settle a topic.
+// How many perfect rounds in a row it takes to settle a topic.
 pub const rounds_to_settle = 2
 
 pub data Trouble { topic: Topic, rounds_owed: Int }
@@ -46,7 +46,7 @@ pub type Coach {
   last_target: Fraction? = none,
   pub readonly lessons_passed: Size = 0,
   pub readonly troubles: List<Trouble> = [],  // The one that has waited longest is first.
-  pub readonly is_reviewing: Bool = false,    // The last puzzle was chosen from the troubles.
+  pub readonly is_practice: Bool = false,     // The last puzzle was chosen from the troubles.
 }
   claim every trouble in @troubles { trouble.rounds_owed >= 1 }
   claim every i in 0..@troubles.size {
@@ -61,7 +61,7 @@ pub fn Coach.resume(seed: Int, progress: Progress) -> Coach {
     rng: random.new(seed),
     lessons_passed: progress.lessons_passed,
     troubles: progress.troubles,
-    is_reviewing: progress.was_reviewing,
+    is_practice: progress.was_practice,
   }
 }
 
@@ -74,7 +74,7 @@ pub spec fn Coach.is_troubled_by(self, topic: Topic) -> Bool {
   any trouble in @troubles { trouble.topic == topic }
 }
 
-// How many more clean rounds in a row the topic needs.
+// How many more perfect rounds in a row the topic needs.
 pub spec fn Coach.rounds_owed(self, topic: Topic) -> Int {
   claim (result > 0) == @is_troubled_by(topic)
 
@@ -94,14 +94,14 @@ pub spec fn Coach.is_in_lesson(self, topic: Topic) -> Bool {
 }
 
 pub fn Coach.deal(edit self) -> Puzzle {
-  claim @is_reviewing == (not old @is_reviewing and @troubles.size > 0)
-  claim if @is_reviewing { result.topic() == @troubles[0].topic }
-  claim if not @is_reviewing { @is_in_lesson(result.topic()) }
-  claim if not @is_reviewing { is_taught_by(result.topic(), @lessons_passed) }
+  claim @is_practice == (not old @is_practice and @troubles.size > 0)
+  claim if @is_practice { result.topic() == @troubles[0].topic }
+  claim if not @is_practice { @is_in_lesson(result.topic()) }
+  claim if not @is_practice { is_taught_by(result.topic(), @lessons_passed) }
   claim @troubles == old @troubles and @lessons_passed == old @lessons_passed
 
-  @is_reviewing = not @is_reviewing and @troubles.size > 0
-  topic = if @is_reviewing { @troubles[0].topic } else { lesson_topic(edit @rng, @lessons_passed) }
+  @is_practice = not @is_practice and @troubles.size > 0
+  topic = if @is_practice { @troubles[0].topic } else { lesson_topic(edit @rng, @lessons_passed) }
 
   // The same target doesn't come twice running, unless its topic has no other.
   var choices = topic.puzzles()
@@ -118,11 +118,12 @@ fn lesson_topic(edit rng: random.Rng, lessons_passed: Size) -> Topic {
 }
 
 // Takes note of how the last puzzle went.
-pub fn Coach.record(edit self, topic: Topic, was_clean: Bool) {
-  claim if not was_clean { @is_troubled_by(topic) }
+pub fn Coach.record(edit self, topic: Topic, was_perfect: Bool) {
+  claim if not was_perfect { @is_troubled_by(topic) }
 
-  // It takes two clean rounds to settle a topic, and a slip between them starts the count again.
-  claim @rounds_owed(topic) == if was_clean { max((old self).rounds_owed(topic) - 1, 0) } else { 2 }
+  // It takes two perfect rounds to settle a topic, and a slip between them starts the count again.
+  claim @rounds_owed(topic)
+    == if was_perfect { max((old self).rounds_owed(topic) - 1, 0) } else { 2 }
 
   // A trouble is never forgotten because of a round on something else.
   claim every trouble in old @troubles { trouble.topic == topic or @troubles.has(trouble) }
@@ -134,7 +135,7 @@ pub fn Coach.record(edit self, topic: Topic, was_clean: Bool) {
   claim every trouble in @troubles { trouble.topic == topic or (old @troubles).has(trouble) }
   claim total_owed(@troubles) - @rounds_owed(topic)
     == total_owed(old @troubles) - (old self).rounds_owed(topic)
-  claim @troubles.size <= (old @troubles).size + if was_clean { 0 } else { 1 }
+  claim @troubles.size <= (old @troubles).size + if was_perfect { 0 } else { 1 }
 
   // The topic goes to the back of the line, and those that were behind it move up.
   claim @place_in_line(topic) is not some(at) or at == @troubles.size - 1
@@ -145,13 +146,14 @@ pub fn Coach.record(edit self, topic: Topic, was_clean: Bool) {
     }
   }
 
-  claim @lessons_passed == old @lessons_passed + if was_clean and not @is_reviewing { 1 } else { 0 }
-  claim @is_reviewing == old @is_reviewing
+  claim @lessons_passed
+    == old @lessons_passed + if was_perfect and not @is_practice { 1 } else { 0 }
+  claim @is_practice == old @is_practice
 
-  if was_clean and not @is_reviewing { @lessons_passed += 1 }
+  if was_perfect and not @is_practice { @lessons_passed += 1 }
   listed = @troubles.find_where(trouble => trouble.topic == topic)
   owed = if listed is some(at) { @troubles.remove(at).rounds_owed } else { 0 }
-  rounds_owed = if was_clean { owed - 1 } else { rounds_to_settle }
+  rounds_owed = if was_perfect { owed - 1 } else { rounds_to_settle }
   if rounds_owed > 0 { @troubles.push(Trouble { topic, rounds_owed }) }
 }
 

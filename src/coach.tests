@@ -14,9 +14,9 @@ fn all_topics() -> List<Topic> {
 
 fn Coach.new(seed: Int) -> Coach { Coach.resume(seed, Progress()) }
 
-fn Coach.play(edit self, is_clean: Bool) -> Topic {
+fn Coach.play(edit self, is_perfect: Bool) -> Topic {
   topic = @deal().topic()
-  @record(topic, is_clean)
+  @record(topic, is_perfect)
   topic
 }
 
@@ -31,7 +31,7 @@ test "rounds that ask whether a target can be reached have both answers" {
     .any(puzzle => puzzle.kind == kind and (puzzle.shortest is not none) == is_reachable)
 }
 
-test "clean rounds go through the lessons, and then on without end" (seed: Int) {
+test "perfect rounds go through the lessons, and then on without end" (seed: Int) {
   var coach = Coach(seed)
   for lesson in lessons {
     topic = coach.play(true)
@@ -41,30 +41,30 @@ test "clean rounds go through the lessons, and then on without end" (seed: Int) 
   for _ in 0..5 { expect all_topics().has(coach.play(true)) }
 }
 
-test "trouble comes back until it's been done cleanly twice in a row" (seed: Int) {
+test "trouble comes back until it's been done perfectly twice in a row" (seed: Int) {
   var coach = Coach(seed)
   _ = coach.play(true)
   hard = coach.play(false)
-  var clean_in_a_row = 0, slips_left = 1
+  var perfect_in_a_row = 0, slips_left = 1
   for _ in 0..12 {
     topic = coach.deal().topic()
-    slips = topic == hard and clean_in_a_row == 1 and slips_left > 0
+    slips = topic == hard and perfect_in_a_row == 1 and slips_left > 0
     coach.record(topic, not slips)
     if slips { slips_left -= 1 }
     if topic == hard {
-      clean_in_a_row = if slips { 0 } else { clean_in_a_row + 1 }
+      perfect_in_a_row = if slips { 0 } else { perfect_in_a_row + 1 }
     }
 
     expect denominators_of(coach.troubles)
-      == if clean_in_a_row >= 2 { [] } else { [hard.denominator] }
+      == if perfect_in_a_row >= 2 { [] } else { [hard.denominator] }
   }
 
-  expect clean_in_a_row >= 2
+  expect perfect_in_a_row >= 2
 }
 
 test "every trouble gets its turn, even if none is ever settled" (seed: Int, history: [Bool; 20]) {
   var coach = Coach(seed)
-  for is_clean in history { _ = coach.play(is_clean) }
+  for is_perfect in history { _ = coach.play(is_perfect) }
   var waiting = coach.troubles.map(trouble => trouble.topic)
   for _ in 0..2 * waiting.size {
     topic = coach.play(false)
@@ -74,17 +74,17 @@ test "every trouble gets its turn, even if none is ever settled" (seed: Int, his
   expect waiting.is_empty()
 }
 
-test "only a clean round on new material moves on to the next lesson" {
+test "only a perfect round on new material moves on to the next lesson" {
   var coach = Coach(1)
   _ = coach.play(false)
   expect coach.lessons_passed == 0
   _ = coach.play(true)
-  expect coach.is_reviewing and coach.lessons_passed == 0
+  expect coach.is_practice and coach.lessons_passed == 0
   expect lessons[0].denominators.has(coach.play(true).denominator) and coach.lessons_passed == 1
 }
 
 // The model keeps only the rounds that were played, and reads NOTES.md's rules off them.
-data Played { topic: Topic, was_clean: Bool, was_review: Bool }
+data Played { topic: Topic, was_perfect: Bool, was_practice: Bool }
 
 // Returns the topics with a slip in their last two rounds, the one that has waited longest first.
 fn troubles_after(history: [Played]) -> List<Topic> {
@@ -92,7 +92,7 @@ fn troubles_after(history: [Played]) -> List<Topic> {
   for at, played in history {
     on_topic = history.filter(other => other.topic == played.topic)
     is_latest = history[at + 1..].all(later => later.topic != played.topic)
-    if is_latest and on_topic.last_items(2).any(other => not other.was_clean) {
+    if is_latest and on_topic.last_items(2).any(other => not other.was_perfect) {
       waiting.push(played.topic)
     }
   }
@@ -102,14 +102,14 @@ fn troubles_after(history: [Played]) -> List<Topic> {
 
 test "the topics agree with a model that goes by the history" (seed: Int, results: [Bool; 60]) {
   var coach = Coach(seed), history = List<Played>()
-  for was_clean in results {
+  for was_perfect in results {
     waiting = troubles_after(history)
     expect coach.troubles.map(trouble => trouble.topic) == waiting
 
-    was_review = not waiting.is_empty() and history.last()?.was_review != true
-    passed = history.count(played => played.was_clean and not played.was_review)
-    topic = coach.play(was_clean)
-    if was_review {
+    was_practice = not waiting.is_empty() and history.last()?.was_practice != true
+    passed = history.count(played => played.was_perfect and not played.was_practice)
+    topic = coach.play(was_perfect)
+    if was_practice {
       expect topic == waiting[0]
     } else if lessons.get(passed) is some(lesson) {
       expect topic.kind == lesson.kind and lesson.denominators.has(topic.denominator)
@@ -117,7 +117,7 @@ test "the topics agree with a model that goes by the history" (seed: Int, result
       expect all_topics().has(topic)
     }
 
-    history.push(Played { topic, was_clean, was_review })
+    history.push(Played { topic, was_perfect, was_practice })
   }
 }
 

@@ -27,19 +27,19 @@ pub type Game {
   pub readonly round: Round,
   pub readonly notice: Notice? = none,
   pub readonly rounds_played: Size = 0,
-  pub readonly clean_rounds: Size = 0,
+  pub readonly perfect_rounds: Size = 0,
   pub readonly progress: Progress,  // Unlike the counts above, this includes earlier sittings.
   // A teacher set the first target. Its topic needn't be in the lessons, so no record may hold this
   // sitting's progress.
   pub readonly is_for_class: Bool = false,
 }
   claim @round.is_over()
-    or not @coach.is_reviewing
+    or not @coach.is_practice
     or @coach.place_in_line(@round.puzzle.topic()) == 0
   // The progress is the coach's, but for the turn that a round in progress has taken.
   claim @progress.lessons_passed == @coach.lessons_passed and @progress.troubles == @coach.troubles
-  claim @coach.is_reviewing
-    == if @round.is_over() { @progress.was_reviewing } else { @progress.is_review_next() }
+  claim @coach.is_practice
+    == if @round.is_over() { @progress.was_practice } else { @progress.is_practice_next() }
   // No play leads to a record that would be refused as impossible.
   claim @is_for_class or @progress.is_possible()
   claim @is_for_class
@@ -47,10 +47,10 @@ pub type Game {
     or is_taught_by(@round.puzzle.topic(), @coach.lessons_passed)
 
 pub fn Game.new(seed: Int) -> Game {
-  // A sitting starts with a clean record, and a fresh round from the first lesson.
-  claim result.rounds_played == 0 and result.clean_rounds == 0
+  // A sitting starts with nothing played, and a fresh round from the first lesson.
+  claim result.rounds_played == 0 and result.perfect_rounds == 0
   claim result.coach.lessons_passed == 0 and result.coach.troubles.is_empty()
-  claim not result.coach.is_reviewing and result.coach.is_in_lesson(result.round.puzzle.topic())
+  claim not result.coach.is_practice and result.coach.is_in_lesson(result.round.puzzle.topic())
   claim result.round == Round(result.round.puzzle) and not result.is_for_class
 
   Game.resume(seed, Progress())
@@ -59,7 +59,7 @@ pub fn Game.new(seed: Int) -> Game {
 // Starts a sitting whose first round stands in for the one from the first lesson.
 pub fn Game.starting_on(seed: Int, first: FirstTarget) -> Game {
   claim result.round == Round(first.puzzle)
-  claim result.rounds_played == 0 and result.clean_rounds == 0 and not result.coach.is_reviewing
+  claim result.rounds_played == 0 and result.perfect_rounds == 0 and not result.coach.is_practice
   claim result.coach.lessons_passed == 0 and result.coach.troubles.is_empty()
 
   Game {
@@ -73,9 +73,9 @@ pub fn Game.starting_on(seed: Int, first: FirstTarget) -> Game {
 // Starts a sitting as if the player had just gone on from their last finished round.
 pub fn Game.resume(seed: Int, take progress: Progress) -> Game {
   proved require progress.is_possible()
-  claim result.progress == progress and result.rounds_played == 0 and result.clean_rounds == 0
-  claim result.coach.is_reviewing == progress.is_review_next()
-  claim if result.coach.is_reviewing {
+  claim result.progress == progress and result.rounds_played == 0 and result.perfect_rounds == 0
+  claim result.coach.is_practice == progress.is_practice_next()
+  claim if result.coach.is_practice {
     result.round.puzzle.topic() == progress.troubles[0].topic
   } else {
     result.coach.is_in_lesson(result.round.puzzle.topic())
@@ -97,7 +97,7 @@ pub fn Game.round_number(self) -> Int {
 pub spec fn Game.longest_wait(self, topic: Topic) -> Int? {
   ahead = try @coach.place_in_line(topic)
   if not @round.is_over() and @round.puzzle.topic() == topic { return 0 }
-  if not @coach.is_reviewing { return 2 * ahead + 1 }
+  if not @coach.is_practice { return 2 * ahead + 1 }
   if @round.is_over() { 2 * ahead + 2 } else { 2 * ahead }
 }
 
@@ -152,7 +152,7 @@ pub fn Game.act(edit self, action: Action) {
   }
 
   // The coach hears of every round that went badly.
-  claim if ends_round(before, @round) and not @round.is_clean() {
+  claim if ends_round(before, @round) and not @round.is_perfect() {
     @coach.is_troubled_by(puzzle.topic())
   }
 
@@ -162,7 +162,7 @@ pub fn Game.act(edit self, action: Action) {
     @coach.rounds_owed(topic)
       == if not ends_round(before, @round) or topic != puzzle.topic() {
         owed
-      } else if @round.is_clean() {
+      } else if @round.is_perfect() {
         max(owed - 1, 0)
       } else {
         2
@@ -171,9 +171,9 @@ pub fn Game.act(edit self, action: Action) {
 
   // Only a perfect round counts as one, and only one on new material passes a lesson.
   claim {
-    is_perfect = ends_round(before, @round) and @round.is_clean()
-    is_pass = is_perfect and not @coach.is_reviewing
-    @clean_rounds == old @clean_rounds + (if is_perfect { 1 } else { 0 })
+    ends_perfect = ends_round(before, @round) and @round.is_perfect()
+    is_pass = ends_perfect and not @coach.is_practice
+    @perfect_rounds == old @perfect_rounds + (if ends_perfect { 1 } else { 0 })
       and @coach.lessons_passed == (old @coach).lessons_passed + if is_pass { 1 } else { 0 }
   }
 
@@ -181,21 +181,21 @@ pub fn Game.act(edit self, action: Action) {
   claim if ends_round(before, @round) {
     @rounds_played == old @rounds_played + 1
       and @progress.rounds == (old @progress).rounds + 1
-      and @progress.clean_rounds
-        == (old @progress).clean_rounds + if @round.is_clean() { 1 } else { 0 }
+      and @progress.perfect_rounds
+        == (old @progress).perfect_rounds + if @round.is_perfect() { 1 } else { 0 }
   } else {
     @rounds_played == old @rounds_played and @progress == old @progress
   }
 
   // While there's trouble, every other round goes back to the topic that has waited longest.
   claim if starts_round {
-    @coach.is_reviewing == (not (old @coach).is_reviewing and @coach.troubles.size > 0)
-      and (not @coach.is_reviewing or @round.puzzle.topic() == (old @coach).troubles[0].topic)
+    @coach.is_practice == (not (old @coach).is_practice and @coach.troubles.size > 0)
+      and (not @coach.is_practice or @round.puzzle.topic() == (old @coach).troubles[0].topic)
   } else {
-    @coach.is_reviewing == (old @coach).is_reviewing
+    @coach.is_practice == (old @coach).is_practice
   }
 
-  claim if starts_round and not @coach.is_reviewing { @coach.is_in_lesson(@round.puzzle.topic()) }
+  claim if starts_round and not @coach.is_practice { @coach.is_in_lesson(@round.puzzle.topic()) }
 
   // No trouble waits forever. Each new round brings its turn closer, and nothing puts it off.
   claim every topic: Topic {
@@ -232,32 +232,32 @@ pub fn Game.act(edit self, action: Action) {
 
   if @round.is_over() {
     @rounds_played += 1
-    if @round.is_clean() { @clean_rounds += 1 }
-    record_round(edit @coach, edit @progress, @round.puzzle.topic(), @round.is_clean())
+    if @round.is_perfect() { @perfect_rounds += 1 }
+    record_round(edit @coach, edit @progress, @round.puzzle.topic(), @round.is_perfect())
   }
 }
 
-fn record_round(edit coach: Coach, edit progress: Progress, topic: Topic, was_clean: Bool) {
+fn record_round(edit coach: Coach, edit progress: Progress, topic: Topic, was_perfect: Bool) {
   proved require progress.lessons_passed == coach.lessons_passed
     and progress.troubles == coach.troubles
-  proved require not coach.is_reviewing or coach.is_troubled_by(topic)
+  proved require not coach.is_practice or coach.is_troubled_by(topic)
   claim if (old progress).is_possible() and is_taught_by(topic, (old coach).lessons_passed) {
     progress.is_possible()
   }
 
-  coach.record(topic, was_clean)
+  coach.record(topic, was_perfect)
   progress = Progress {
     rounds: progress.rounds + 1,
-    clean_rounds: progress.clean_rounds + if was_clean { 1 } else { 0 },
+    perfect_rounds: progress.perfect_rounds + if was_perfect { 1 } else { 0 },
     lessons_passed: coach.lessons_passed,
     troubles: coach.troubles,
-    was_reviewing: coach.is_reviewing,
+    was_practice: coach.is_practice,
   }
 }
 
 // A line for the player to take away, or to show a teacher.
 pub fn Game.summary(self) -> Text {
-  played = "Rounds played: {@rounds_played}. Perfect rounds: {@clean_rounds}."
+  played = "Rounds played: {@rounds_played}. Perfect rounds: {@perfect_rounds}."
   troubled = denominators_of(@coach.troubles).map(denominator => "{denominator}")
   if troubled.is_empty() {
     played

@@ -23,7 +23,7 @@ test "every puzzle can be won by its stated route, and giving up shows that rout
     var game = game_with(Round(puzzle)), quitter = game_with(Round(puzzle))
     game.solve()
     quitter.act(:give_up)
-    expect game.round.is_clean() and game.clean_rounds == 1
+    expect game.round.is_perfect() and game.perfect_rounds == 1
     expect puzzle.shortest is none or quitter.round.place() == game.round.place()
   }
 }
@@ -34,9 +34,9 @@ test "a round can't be skipped, and counts only once" {
   expect game.round == Game(1).round
   game.act(:give_up)
   game.act(:give_up)
-  expect game.rounds_played == 1 and game.clean_rounds == 0 and game.round_number() == 1
+  expect game.rounds_played == 1 and game.perfect_rounds == 0 and game.round_number() == 1
   game.act(:next_round)
-  expect game.round_number() == 2 and game.coach.is_reviewing
+  expect game.round_number() == 2 and game.coach.is_practice
 }
 
 test "a wasted split brings its denominator back" (seed: Int) {
@@ -48,7 +48,7 @@ test "a wasted split brings its denominator back" (seed: Int) {
   game.act(:pan(:left))
   game.solve()
   game.act(:next_round)
-  expect game.coach.is_reviewing and game.round.puzzle.topic().denominator == denominator
+  expect game.coach.is_practice and game.round.puzzle.topic().denominator == denominator
 }
 
 test "calling a target unreachable costs nothing in a round that doesn't ask" {
@@ -56,7 +56,7 @@ test "calling a target unreachable costs nothing in a round that doesn't ask" {
   game.act(:call_unreachable)
   expect game.notice == :can_be_reached
   game.solve()
-  expect game.round.is_clean() and game.notice is none
+  expect game.round.is_perfect() and game.notice is none
 }
 
 test "a call is judged rightly on every puzzle, and a wrong one costs only if the round asks" {
@@ -70,9 +70,9 @@ test "a call is judged rightly on every puzzle, and a wrong one costs only if th
       expect game.notice == :can_be_reached and not game.round.is_over()
       game.solve()
       expect game.round.outcome == :found
-      expect game.round.is_clean() == (puzzle.kind is not :spot_any | :spot_decimal)
+      expect game.round.is_perfect() == (puzzle.kind is not :spot_any | :spot_decimal)
     } else {
-      expect game.notice is none and game.round.outcome == :spotted and game.round.is_clean()
+      expect game.notice is none and game.round.outcome == :spotted and game.round.is_perfect()
     }
   }
 }
@@ -94,15 +94,15 @@ test "the summary lists each troubled denominator once, in lowest terms and in o
 }
 
 // Finishes the round, perfectly or by giving up.
-fn Game.finish(edit self, is_clean: Bool) {
-  if is_clean { @solve() } else { @act(:give_up) }
+fn Game.finish(edit self, is_perfect: Bool) {
+  if is_perfect { @solve() } else { @act(:give_up) }
 }
 
 // Returns a game that has gone on from each of these rounds.
 pub fn game_after(seed: Int, results: [Bool]) -> Game {
   var game = Game(seed)
-  for is_clean in results {
-    game.finish(is_clean)
+  for is_perfect in results {
+    game.finish(is_perfect)
     game.act(:next_round)
   }
 
@@ -114,11 +114,11 @@ test "coming back is like pressing Enter, wherever the sitting stopped" (
   results: [Bool; 30],
 ) {
   var game = Game(seeds.0)
-  for at, is_clean in results {
-    game.finish(is_clean)
+  for at, is_perfect in results {
+    game.finish(is_perfect)
     at_verdict = copy game.progress
     expect at_verdict.rounds == at + 1
-    expect at_verdict.clean_rounds == results[..at + 1].count(was_clean => was_clean)
+    expect at_verdict.perfect_rounds == results[..at + 1].count(was_perfect => was_perfect)
 
     game.act(:next_round)
     var unfinished = copy game
@@ -126,10 +126,10 @@ test "coming back is like pressing Enter, wherever the sitting stopped" (
     expect unfinished.progress == at_verdict
 
     back = Game.resume(seeds.1, at_verdict)
-    expect back.progress == at_verdict and back.round_number() == 1 and back.clean_rounds == 0
+    expect back.progress == at_verdict and back.round_number() == 1 and back.perfect_rounds == 0
     expect back.coach.lessons_passed == game.coach.lessons_passed
     expect back.coach.troubles == game.coach.troubles
-    expect back.coach.is_reviewing == game.coach.is_reviewing
+    expect back.coach.is_practice == game.coach.is_practice
   }
 }
 
@@ -137,15 +137,15 @@ test "the summary counts this sitting alone, and lists all of the trouble" {
   var game = Game.resume(1, game_after(3, [true, false]).progress)
   game.finish(true)
   expect game.summary() == "Rounds played: 1. Perfect rounds: 1. Denominators to practice: 4."
-  expect game.progress.rounds == 3 and game.progress.clean_rounds == 2
+  expect game.progress.rounds == 3 and game.progress.perfect_rounds == 2
 }
 
 // Returns the targets of these rounds, each finished perfectly or by giving up.
 fn targets_met(take game: Game, results: [Bool]) -> List<Text> {
   var targets = List<Text>()
-  for is_clean in results {
+  for is_perfect in results {
     targets.push(game.round.puzzle.in_figures())
-    game.finish(is_clean)
+    game.finish(is_perfect)
     game.act(:next_round)
   }
 
@@ -181,10 +181,10 @@ test "any first target is practiced until it's settled, beside the first lessons
     game.finish(false)
     for lessons_passed in 0..2 {
       game.act(:next_round)
-      expect game.coach.is_reviewing and game.round.puzzle.topic() == first.topic()
+      expect game.coach.is_practice and game.round.puzzle.topic() == first.topic()
       game.finish(true)
       game.act(:next_round)
-      expect not game.coach.is_reviewing and game.coach.lessons_passed == lessons_passed
+      expect not game.coach.is_practice and game.coach.lessons_passed == lessons_passed
       game.finish(true)
       if game.coach.troubles.is_empty() { break }
     }
@@ -195,8 +195,8 @@ test "any first target is practiced until it's settled, beside the first lessons
 
 test "the teacher's fraction comes first whatever the seed, and not twice running" (
   seed: Int,
-  is_clean: Bool,
+  is_perfect: Bool,
 ) {
-  targets = targets_met(Game.starting_on(seed, set_as("3/4")), [is_clean, true])
+  targets = targets_met(Game.starting_on(seed, set_as("3/4")), [is_perfect, true])
   expect targets[0] == "3/4" and targets[1] != "3/4"
 }

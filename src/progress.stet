@@ -8,34 +8,39 @@ import ./name { Name }
 // Where things stood when the last round finished. A round in progress has no part in it.
 pub data Progress {
   rounds: Size,
-  clean_rounds: Size,
+  perfect_rounds: Size,
   lessons_passed: Size,
   troubles: List<Trouble>,  // The one that has waited longest is first.
-  was_reviewing: Bool,      // That round was practice, so the next is new material.
+  was_practice: Bool,       // That round was practice, so the next is new material.
 }
 
-pub Progress is Json { is_saved = true }
+// Records that are already on disk have these older names, so they mustn't change.
+pub Progress is Json {
+  is_saved = true
+  perfect_rounds as "clean_rounds"
+  was_practice as "was_reviewing"
+}
 
 pub fn Progress.new() -> Progress {
   claim result.is_possible()
 
-  Progress { rounds: 0, clean_rounds: 0, lessons_passed: 0, troubles: [], was_reviewing: false }
+  Progress { rounds: 0, perfect_rounds: 0, lessons_passed: 0, troubles: [], was_practice: false }
 }
 
-pub spec fn Progress.is_review_next(self) -> Bool { not @was_reviewing and @troubles.size > 0 }
+pub spec fn Progress.is_practice_next(self) -> Bool { not @was_practice and @troubles.size > 0 }
 
 // Whether the counts and the practice list agree with each other and with the lessons.
 pub spec fn Progress.is_possible(self) -> Bool {
   opaque
-  slips = @rounds - @clean_rounds
-  clean_reviews = @clean_rounds - @lessons_passed
-  clean_reviews >= 0
+  slips = @rounds - @perfect_rounds
+  perfect_practice = @perfect_rounds - @lessons_passed
+  perfect_practice >= 0
     and @troubles.size <= slips
-    and clean_reviews + total_owed(@troubles) <= 2 * slips
-    and (not @was_reviewing or slips > 0 and @rounds >= 2)
-    and (slips == 0 or @troubles.size > 0 or @clean_rounds >= 2)
+    and perfect_practice + total_owed(@troubles) <= 2 * slips
+    and (not @was_practice or slips > 0 and @rounds >= 2)
+    and (slips == 0 or @troubles.size > 0 or @perfect_rounds >= 2)
     and (every trouble in @troubles {
-      (trouble.rounds_owed == 2 or trouble.rounds_owed == 1 and @clean_rounds > 0)
+      (trouble.rounds_owed == 2 or trouble.rounds_owed == 1 and @perfect_rounds > 0)
         and is_taught_by(trouble.topic, @lessons_passed)
     })
     and every i in 0..@troubles.size {
@@ -46,23 +51,23 @@ pub spec fn Progress.is_possible(self) -> Bool {
 fn Progress.adds_up(self) -> Bool {
   claim result == @is_possible()
 
-  slips = @rounds - @clean_rounds
-  clean_reviews = @clean_rounds - @lessons_passed
-  if slips < 0 or clean_reviews < 0 or @troubles.size > slips { return false }
+  slips = @rounds - @perfect_rounds
+  perfect_practice = @perfect_rounds - @lessons_passed
+  if slips < 0 or perfect_practice < 0 or @troubles.size > slips { return false }
 
-  // Practice comes after a slip, and a slip stays on the list until clean rounds have settled it.
-  if @was_reviewing and (slips == 0 or @rounds < 2) { return false }
-  if slips > 0 and @troubles.is_empty() and @clean_rounds < rounds_to_settle { return false }
+  // Practice comes after a slip, and a slip stays on the list until perfect rounds have settled it.
+  if @was_practice and (slips == 0 or @rounds < 2) { return false }
+  if slips > 0 and @troubles.is_empty() and @perfect_rounds < rounds_to_settle { return false }
 
   for at, trouble in @troubles {
     if not 1 <= trouble.rounds_owed <= rounds_to_settle { return false }
-    if trouble.rounds_owed + @clean_rounds < rounds_to_settle { return false }
+    if trouble.rounds_owed + @perfect_rounds < rounds_to_settle { return false }
     if not is_taught_by(trouble.topic, @lessons_passed) { return false }
     if @troubles[..at].any(earlier => earlier.topic == trouble.topic) { return false }
   }
 
   // No more practice is done or owed than the slips called for.
-  clean_reviews + @troubles.sum(trouble => trouble.rounds_owed) <= rounds_to_settle * slips
+  perfect_practice + @troubles.sum(trouble => trouble.rounds_owed) <= rounds_to_settle * slips
 }
 
 // No newline follows the closing brace, so a record can't lose even one byte and still be read.
@@ -91,7 +96,7 @@ pub fn Progress.standing(self, name: Name) -> Text {
 
 // The learner's line, for the summary and the report.
 pub fn Progress.line(self, name: Name) -> Text {
-  played = "{@standing(name)}. Rounds in all: {@rounds}. Perfect: {@clean_rounds}."
+  played = "{@standing(name)}. Rounds in all: {@rounds}. Perfect: {@perfect_rounds}."
   troubled = denominators_of(@troubles).map(denominator => "{denominator}")
   if troubled.is_empty() { played } else { "{played} To practice: {troubled.join(", ")}." }
 }

@@ -77,7 +77,7 @@ pub fn troubled_by(topics: [(Kind, Int)]) -> Progress {
     rounds_owed: 2,
   })
 
-  Progress { rounds: 40, clean_rounds: 12, lessons_passed: 11, troubles, was_reviewing: false }
+  Progress { rounds: 40, perfect_rounds: 12, lessons_passed: 11, troubles, was_practice: false }
 }
 
 test "the learner's line lists each denominator once, in order" {

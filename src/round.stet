@@ -126,11 +126,11 @@ fn follow(splits: [Split], target: Fraction) -> Line {
 
 // Whether the round was won without help, and without a split to spare. Splits that were made to
 // explore a target that's out of reach don't count against it.
-pub fn Round.is_clean(self) -> Bool {
+pub fn Round.is_perfect(self) -> Bool {
   claim if @had_help or @outcome is none or @outcome == :shown { not result }
   claim if not @had_help and @outcome == :spotted { result }
 
-  // A find without help is clean just when no route would have been shorter.
+  // A find without help is perfect just when no route would have been shorter.
   claim if not @had_help and @outcome == :found {
     result != any other: List<Split> {
       is_offered(other, @puzzle.kind.offer)

@@ -23,8 +23,8 @@ pub fn played(kind: Kind, numerator: Int, denominator: Int, moves: Str) -> Round
   round
 }
 
-test "any order of the right splits is a clean find" {
-  expect played(:simple, 7, 12, each("2>23", "3>2>2", "2>32")).is_clean()
+test "any order of the right splits is a perfect find" {
+  expect played(:simple, 7, 12, each("2>23", "3>2>2", "2>32")).is_perfect()
 }
 
 test "the right splits in the wrong segment find nothing" {
@@ -33,7 +33,7 @@ test "the right splits in the wrong segment find nothing" {
 
 test "a split that's taken back still counts" {
   round = played(:simple, 7, 12, "5^2>23")
-  expect round.outcome == :found and round.splits_made == 4 and not round.is_clean()
+  expect round.outcome == :found and round.splits_made == 4 and not round.is_perfect()
 }
 
 test "a split that isn't on offer does nothing" {
@@ -42,17 +42,17 @@ test "a split that isn't on offer does nothing" {
 
 test "a right call wins, however much was explored first" {
   round = played(:spot_decimal, 1, 3, "0>>>0>>>0x")
-  expect round.outcome == :spotted and round.is_clean()
+  expect round.outcome == :spotted and round.is_perfect()
 }
 
-test "after a wrong call or a hint the hunt goes on, but isn't clean" {
+test "after a wrong call or a hint the hunt goes on, but isn't perfect" {
   round = played(:spot_any, 21, 28, each("x2>2", "h2>2"))
-  expect round.outcome == :found and not round.is_clean()
+  expect round.outcome == :found and not round.is_perfect()
 }
 
 test "giving up shows a tick on the target" {
   round = played(:mixed, 31, 12, "55s")
-  expect round.outcome == :shown and round.place() is :on_tick(_) and not round.is_clean()
+  expect round.outcome == :shown and round.place() is :on_tick(_) and not round.is_perfect()
 }
 
 test "a round that's over stays as it ended" {

@@ -20,14 +20,14 @@ pub fn Verdict.of(round: Round) -> Verdict? {
   // It reads as perfect just when it's scored as perfect.
   claim if result is some(verdict) {
     (verdict.headline.starts_with("Right!") or verdict.headline.ends_with("Perfect!"))
-      == round.is_clean()
+      == round.is_perfect()
   }
 
   // The headline says "Right" just for a right call, and "Perfect!" just for a perfect find.
   claim if result is some(verdict) {
     verdict.headline.starts_with("Right") == (round.outcome == :spotted)
       and verdict.headline.starts_with("Found it") == (round.outcome == :found)
-      and verdict.headline.ends_with("Perfect!") == (round.outcome == :found and round.is_clean())
+      and verdict.headline.ends_with("Perfect!") == (round.outcome == :found and round.is_perfect())
   }
 
   // A find is said to be by a shortest route just when it had no split to spare, help or no help.

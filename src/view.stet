@@ -189,8 +189,8 @@ fn draw_title(game: Game, learner: Learner?) {
       learner.map(playing => game.progress.standing(playing.name)) else "Number Line Expedition"
     )
     ui.spacer()
-    review = if game.coach.is_reviewing { " (practice again)" } else { "" }
-    ui.label("Round {game.round_number()}{review}   Perfect rounds: {game.clean_rounds}")
+    practice = if game.coach.is_practice { " (practice again)" } else { "" }
+    ui.label("Round {game.round_number()}{practice}   Perfect rounds: {game.perfect_rounds}")
   })
 }
 

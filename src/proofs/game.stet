@@ -32,5 +32,5 @@ pub fn coming_back_changes_nothing(take game: Game, seed: Int) -> Bool {
   back.progress == game.progress
     and back.coach.lessons_passed == game.coach.lessons_passed
     and back.coach.troubles == game.coach.troubles
-    and back.coach.is_reviewing == game.coach.is_reviewing
+    and back.coach.is_practice == game.coach.is_practice
 }
