@@ -12,8 +12,8 @@ import ./route
 import ./split { Split }
 import ./tick { Tick }
 
-// The offsets are in lowest terms.
-pub type Progress =
+// Where the splits that made this view have led. The offsets are in lowest terms.
+pub type Situation =
   | not_started
   | lost(Direction)  // The target is out of view, in this direction.
   | closer
@@ -21,7 +21,7 @@ pub type Progress =
   | circling(List<Split>, Fraction)  // These last splits have led back to the same offset.
 
 // The round mustn't be over.
-pub fn progress(round: Round) -> Progress {
+pub fn situation(round: Round) -> Situation {
   splits = round.line.splits
   last = splits.last() else return :not_started
   if direction_out_of_view(round) is some(direction) { return :lost(direction) }
@@ -52,13 +52,13 @@ fn direction_out_of_view(round: Round) -> Direction? {
 // Working out where the target lies is the exercise. So it's marked only for a player who has had
 // help, or to show why the split that made this view did no good.
 pub fn is_target_marked(round: Round) -> Bool {
-  round.is_over() or round.had_help or progress(round) is :no_closer(_, _) | :circling(_, _)
+  round.is_over() or round.had_help or situation(round) is :no_closer(_, _) | :circling(_, _)
 }
 
 // The player may have come to this view by zooming out, so this never speaks of the last move.
-pub fn on_progress(round: Round) -> Text {
+pub fn on_situation(round: Round) -> Text {
   target = round.puzzle.in_figures()
-  match progress(round) {
+  match situation(round) {
     :not_started => "Which two whole numbers is {target} between? Select that segment with ← and →, and then split it."
     :lost(direction) => way_back(round, direction)
     :closer => "{target} is in view, but not on a tick yet. Select the segment that holds it, and split again."

@@ -19,13 +19,13 @@ pub type Action =
   | give_up
   | next_round
 
-// A reply to the last action, which the next one clears.
-pub type Notice = hint | split_not_offered | can_be_reached
+// What the game says to the last action, which the next one clears.
+pub type Reply = hint | split_not_offered | can_be_reached
 
 pub type Game {
   pub readonly coach: Coach,
   pub readonly round: Round,
-  pub readonly notice: Notice? = none,
+  pub readonly reply: Reply? = none,
   pub readonly rounds_played: Size = 0,
   pub readonly perfect_rounds: Size = 0,
   pub readonly progress: Progress,  // Unlike the counts above, this includes earlier sittings.
@@ -132,7 +132,7 @@ pub fn Game.act(edit self, action: Action) {
   // In any kind of round, a right call wins, and a wrong one is answered.
   claim if not before.is_over() {
     (@round.outcome == :spotted) == (action is :call_unreachable and not is_reachable)
-      and (@notice == :can_be_reached) == (action is :call_unreachable and is_reachable)
+      and (@reply == :can_be_reached) == (action is :call_unreachable and is_reachable)
       and (@round.outcome == :shown) == (action is :give_up)
   }
 
@@ -206,7 +206,7 @@ pub fn Game.act(edit self, action: Action) {
 
   claim @is_for_class == old @is_for_class
 
-  @notice = none
+  @reply = none
   if @round.is_over() {
     if action is :next_round { @round = Round(@coach.deal()) }
     return
@@ -215,16 +215,16 @@ pub fn Game.act(edit self, action: Action) {
   match action {
     :pan(direction) => @round.pan(direction)
     :zoom_in(split) if @round.puzzle.kind.offer.has(split) => @round.zoom_in(split)
-    :zoom_in(_) => @notice = :split_not_offered
+    :zoom_in(_) => @reply = :split_not_offered
     :zoom_out => @round.zoom_out()
     :call_unreachable if @round.puzzle.kind.asks_to_spot => {
       @round.call_unreachable()
-      if not @round.is_over() { @notice = :can_be_reached }
+      if not @round.is_over() { @reply = :can_be_reached }
     }
-    :call_unreachable => @notice = :can_be_reached  // It wasn't asked, so it costs nothing.
+    :call_unreachable => @reply = :can_be_reached  // It wasn't asked, so it costs nothing.
     :take_hint => {
       @round.take_hint()
-      @notice = :hint
+      @reply = :hint
     }
     :give_up => @round.give_up()
     :next_round => {}

@@ -54,9 +54,9 @@ test "a wasted split brings its denominator back" (seed: Int) {
 test "calling a target unreachable costs nothing in a round that doesn't ask" {
   var game = Game(1)
   game.act(:call_unreachable)
-  expect game.notice == :can_be_reached
+  expect game.reply == :can_be_reached
   game.solve()
-  expect game.round.is_perfect() and game.notice is none
+  expect game.round.is_perfect() and game.reply is none
 }
 
 test "a call is judged rightly on every puzzle, and a wrong one costs only if the round asks" {
@@ -67,12 +67,12 @@ test "a call is judged rightly on every puzzle, and a wrong one costs only if th
     var game = game_with(Round(puzzle))
     game.act(:call_unreachable)
     if is_reachable {
-      expect game.notice == :can_be_reached and not game.round.is_over()
+      expect game.reply == :can_be_reached and not game.round.is_over()
       game.solve()
       expect game.round.outcome == :found
       expect game.round.is_perfect() == (puzzle.kind is not :spot_any | :spot_decimal)
     } else {
-      expect game.notice is none and game.round.outcome == :spotted and game.round.is_perfect()
+      expect game.reply is none and game.round.outcome == :spotted and game.round.is_perfect()
     }
   }
 }

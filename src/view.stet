@@ -235,8 +235,8 @@ fn draw_message(game: Game) {
     return
   }
 
-  ui.text(match game.notice {
-    none => advice.on_progress(game.round)
+  ui.text(match game.reply {
+    none => advice.on_situation(game.round)
     some(:hint) => advice.hint(game.round)
     some(:split_not_offered) => "This round has only splits into 10. Press 0 to make one."
     some(:can_be_reached) => "This one can be reached. Keep looking."

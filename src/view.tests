@@ -77,7 +77,7 @@ test "each key does what it's listed as doing, and no other key changes the game
     var app = App { game, shows_help: false }, expected = copy game
     _ = screen_after(edit app, "{key}")
     if meaning(key) is some(action) { expected.act(action) }
-    expect app.game.round == expected.round and app.game.notice == expected.notice
+    expect app.game.round == expected.round and app.game.reply == expected.reply
   }
 }
 
