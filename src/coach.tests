@@ -1,4 +1,5 @@
 import ./first_target { all_first_puzzles }
+import ./puzzle { Kind }
 
 // Returns every puzzle that can ever be played.
 pub fn all_puzzles() -> List<Puzzle> { lesson_puzzles() + all_first_puzzles() }

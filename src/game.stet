@@ -1,8 +1,9 @@
 // A sitting: one round after another.
 part proofs/game
 
-import ./coach { Coach, denominators_of, is_taught_by }
+import ./coach { Coach, denominators_of }
 import ./first_target { FirstTarget }
+import ./lessons { is_taught_by }
 import ./line { Direction }
 import ./progress { Progress }
 import ./puzzle { Topic }

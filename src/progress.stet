@@ -1,8 +1,7 @@
 // What a learner carries from one sitting to the next.
 import json { Json }
-import ./coach {
-  Trouble, denominators_of, is_taught_by, lesson_count, rounds_to_settle, total_owed,
-}
+import ./coach { Trouble, denominators_of, rounds_to_settle, total_owed }
+import ./lessons { is_taught_by, lesson_count }
 import ./name { Name }
 
 // Where things stood when the last round finished. A round in progress has no part in it.
