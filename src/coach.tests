@@ -13,11 +13,16 @@ fn all_topics() -> List<Topic> {
   }))
 }
 
-fn Coach.new(seed: Int) -> Coach { Coach.resume(seed, Progress()) }
+// A player's progress and the coach who deals for it, with no rounds to play in between.
+type Player { coach: Coach, progress: Progress }
 
-fn Coach.play(edit self, is_perfect: Bool) -> Topic {
+fn Player.new(seed: Int) -> Player { Player { coach: Coach(seed), progress: Progress() } }
+
+fn Player.deal(edit self) -> Puzzle { @coach.deal(@progress) }
+
+fn Player.play(edit self, is_perfect: Bool) -> Topic {
   topic = @deal().topic()
-  @record(topic, is_perfect)
+  @progress.count_round(topic, is_perfect)
   topic
 }
 
@@ -33,30 +38,30 @@ test "rounds that ask whether a target can be reached have both answers" {
 }
 
 test "perfect rounds go through the lessons, and then on without end" (seed: Int) {
-  var coach = Coach(seed)
+  var player = Player(seed)
   for lesson in lessons {
-    topic = coach.play(true)
+    topic = player.play(true)
     expect topic.kind == lesson.kind and lesson.denominators.has(topic.denominator)
   }
 
-  for _ in 0..5 { expect all_topics().has(coach.play(true)) }
+  for _ in 0..5 { expect all_topics().has(player.play(true)) }
 }
 
 test "trouble comes back until it's been done perfectly twice in a row" (seed: Int) {
-  var coach = Coach(seed)
-  _ = coach.play(true)
-  hard = coach.play(false)
+  var player = Player(seed)
+  _ = player.play(true)
+  hard = player.play(false)
   var perfect_in_a_row = 0, slips_left = 1
   for _ in 0..12 {
-    topic = coach.deal().topic()
+    topic = player.deal().topic()
     slips = topic == hard and perfect_in_a_row == 1 and slips_left > 0
-    coach.record(topic, not slips)
+    player.progress.count_round(topic, not slips)
     if slips { slips_left -= 1 }
     if topic == hard {
       perfect_in_a_row = if slips { 0 } else { perfect_in_a_row + 1 }
     }
 
-    expect denominators_of(coach.troubles)
+    expect player.progress.denominators_to_practice()
       == if perfect_in_a_row >= 2 { [] } else { [hard.denominator] }
   }
 
@@ -64,11 +69,11 @@ test "trouble comes back until it's been done perfectly twice in a row" (seed: I
 }
 
 test "every trouble gets its turn, even if none is ever settled" (seed: Int, history: [Bool; 20]) {
-  var coach = Coach(seed)
-  for is_perfect in history { _ = coach.play(is_perfect) }
-  var waiting = coach.troubles.map(trouble => trouble.topic)
+  var player = Player(seed)
+  for is_perfect in history { _ = player.play(is_perfect) }
+  var waiting = player.progress.troubles.map(trouble => trouble.topic)
   for _ in 0..2 * waiting.size {
-    topic = coach.play(false)
+    topic = player.play(false)
     waiting.retain(other => other != topic)
   }
 
@@ -76,15 +81,16 @@ test "every trouble gets its turn, even if none is ever settled" (seed: Int, his
 }
 
 test "only a perfect round on new material moves on to the next lesson" {
-  var coach = Coach(1)
-  _ = coach.play(false)
-  expect coach.lessons_passed == 0
-  _ = coach.play(true)
-  expect coach.is_practice and coach.lessons_passed == 0
-  expect lessons[0].denominators.has(coach.play(true).denominator) and coach.lessons_passed == 1
+  var player = Player(1)
+  _ = player.play(false)
+  expect player.progress.lessons_passed == 0
+  _ = player.play(true)
+  expect player.progress.was_practice and player.progress.lessons_passed == 0
+  expect lessons[0].denominators.has(player.play(true).denominator)
+    and player.progress.lessons_passed == 1
 }
 
-// The model keeps only the rounds that were played, and reads NOTES.md's rules off them.
+// The model keeps only the rounds that were played, and reads README.md's rules off them.
 data Played { topic: Topic, was_perfect: Bool, was_practice: Bool }
 
 // Returns the topics with a slip in their last two rounds, the one that has waited longest first.
@@ -102,14 +108,14 @@ fn troubles_after(history: [Played]) -> List<Topic> {
 }
 
 test "the topics agree with a model that goes by the history" (seed: Int, results: [Bool; 60]) {
-  var coach = Coach(seed), history = List<Played>()
+  var player = Player(seed), history = List<Played>()
   for was_perfect in results {
     waiting = troubles_after(history)
-    expect coach.troubles.map(trouble => trouble.topic) == waiting
+    expect player.progress.troubles.map(trouble => trouble.topic) == waiting
 
     was_practice = not waiting.is_empty() and history.last()?.was_practice != true
     passed = history.count(played => played.was_perfect and not played.was_practice)
-    topic = coach.play(was_perfect)
+    topic = player.play(was_perfect)
     if was_practice {
       expect topic == waiting[0]
     } else if lessons.get(passed) is some(lesson) {
@@ -123,11 +129,11 @@ test "the topics agree with a model that goes by the history" (seed: Int, result
 }
 
 test "after the last of the 15 lessons, every topic still comes up" {
-  var coach = Coach(1), unseen = all_topics()
+  var player = Player(1), unseen = all_topics()
   expect lessons.size == 15
-  for _ in lessons { _ = coach.play(true) }
+  for _ in lessons { _ = player.play(true) }
   for _ in 0..1500 {
-    topic = coach.play(true)
+    topic = player.play(true)
     unseen.retain(other => other != topic)
   }
 
@@ -135,11 +141,11 @@ test "after the last of the 15 lessons, every topic still comes up" {
 }
 
 test "a target doesn't come twice running, unless its topic has no other" (seed: Int) {
-  var coach = Coach(seed), last: Fraction? = none
+  var player = Player(seed), last: Fraction? = none
   for _ in 0..20 {
-    puzzle = coach.deal()
+    puzzle = player.deal()
     expect puzzle.target != last or puzzle.topic().puzzles().size == 1
-    coach.record(puzzle.topic(), false)
+    player.progress.count_round(puzzle.topic(), false)
     last = puzzle.target
   }
 }

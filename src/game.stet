@@ -1,7 +1,7 @@
 // A sitting: one round after another.
 part proofs/game
 
-import ./coach { Coach, denominators_of }
+import ./coach { Coach }
 import ./first_target { FirstTarget }
 import ./lessons { is_taught_by }
 import ./line { Direction }
@@ -24,7 +24,7 @@ pub type Action =
 pub type Reply = hint | split_not_offered | can_be_reached
 
 pub type Game {
-  pub readonly coach: Coach,
+  coach: Coach,
   pub readonly round: Round,
   pub readonly reply: Reply? = none,
   pub readonly rounds_played: Size = 0,
@@ -34,24 +34,21 @@ pub type Game {
   // sitting's progress.
   pub readonly is_for_class: Bool = false,
 }
+  claim @progress.lists_each_trouble_once()
   claim @round.is_over()
-    or not @coach.is_practice
-    or @coach.place_in_line(@round.puzzle.topic()) == 0
-  // The progress is the coach's, but for the turn that a round in progress has taken.
-  claim @progress.lessons_passed == @coach.lessons_passed and @progress.troubles == @coach.troubles
-  claim @coach.is_practice
-    == if @round.is_over() { @progress.was_practice } else { @progress.is_practice_next() }
+    or not @progress.is_practice_next()
+    or @progress.place_in_line(@round.puzzle.topic()) == 0
   // No play leads to a record that would be refused as impossible.
   claim @is_for_class or @progress.is_possible()
   claim @is_for_class
     or @round.is_over()
-    or is_taught_by(@round.puzzle.topic(), @coach.lessons_passed)
+    or is_taught_by(@round.puzzle.topic(), @progress.lessons_passed)
 
 pub fn Game.new(seed: Int) -> Game {
   // A sitting starts with nothing played, and a fresh round from the first lesson.
   claim result.rounds_played == 0 and result.perfect_rounds == 0
-  claim result.coach.lessons_passed == 0 and result.coach.troubles.is_empty()
-  claim not result.coach.is_practice and result.coach.is_in_lesson(result.round.puzzle.topic())
+  claim result.progress.lessons_passed == 0 and result.progress.troubles.is_empty()
+  claim not result.is_practice() and result.progress.is_in_lesson(result.round.puzzle.topic())
   claim result.round == Round(result.round.puzzle) and not result.is_for_class
 
   Game.resume(seed, Progress())
@@ -60,11 +57,11 @@ pub fn Game.new(seed: Int) -> Game {
 // Starts a sitting whose first round stands in for the one from the first lesson.
 pub fn Game.starting_on(seed: Int, first: FirstTarget) -> Game {
   claim result.round == Round(first.puzzle)
-  claim result.rounds_played == 0 and result.perfect_rounds == 0 and not result.coach.is_practice
-  claim result.coach.lessons_passed == 0 and result.coach.troubles.is_empty()
+  claim result.rounds_played == 0 and result.perfect_rounds == 0 and not result.is_practice()
+  claim result.progress.lessons_passed == 0 and result.progress.troubles.is_empty()
 
   Game {
-    coach: Coach.starting_on(seed, first.puzzle.target),
+    coach: Coach(seed, last_target: first.puzzle.target),
     round: Round(first.puzzle),
     progress: Progress(),
     is_for_class: true,
@@ -75,17 +72,17 @@ pub fn Game.starting_on(seed: Int, first: FirstTarget) -> Game {
 pub fn Game.resume(seed: Int, take progress: Progress) -> Game {
   proved require progress.is_possible()
   claim result.progress == progress and result.rounds_played == 0 and result.perfect_rounds == 0
-  claim result.coach.is_practice == progress.is_practice_next()
-  claim if result.coach.is_practice {
+  claim result.is_practice() == (not progress.was_practice and progress.troubles.size > 0)
+  claim if result.is_practice() {
     result.round.puzzle.topic() == progress.troubles[0].topic
   } else {
-    result.coach.is_in_lesson(result.round.puzzle.topic())
+    result.progress.is_in_lesson(result.round.puzzle.topic())
   }
 
   claim result.round == Round(result.round.puzzle) and not result.is_for_class
 
-  var coach = Coach.resume(seed, progress)
-  round = Round(coach.deal())
+  var coach = Coach(seed)
+  round = Round(coach.deal(progress))
   Game { coach, round, progress }
 }
 
@@ -93,12 +90,17 @@ pub fn Game.round_number(self) -> Int {
   @rounds_played + if @round.is_over() { 0 } else { 1 }
 }
 
+// Whether this round, finished or not, was chosen from the practice list.
+pub fn Game.is_practice(self) -> Bool {
+  if @round.is_over() { @progress.was_practice } else { @progress.is_practice_next() }
+}
+
 // The most rounds that can start until one is on this topic, counting that one. It's 0 during such
 // a round, and none if the topic isn't a trouble.
 pub spec fn Game.longest_wait(self, topic: Topic) -> Int? {
-  ahead = try @coach.place_in_line(topic)
+  ahead = try @progress.place_in_line(topic)
   if not @round.is_over() and @round.puzzle.topic() == topic { return 0 }
-  if not @coach.is_practice { return 2 * ahead + 1 }
+  if not @is_practice() { return 2 * ahead + 1 }
   if @round.is_over() { 2 * ahead + 2 } else { 2 * ahead }
 }
 
@@ -152,15 +154,15 @@ pub fn Game.act(edit self, action: Action) {
     @round == before
   }
 
-  // The coach hears of every round that went badly.
+  // Every round that went badly puts its topic on the practice list.
   claim if ends_round(before, @round) and not @round.is_perfect() {
-    @coach.is_troubled_by(puzzle.topic())
+    @progress.is_troubled_by(puzzle.topic())
   }
 
   // What a topic owes changes only when a round on it ends: to two after a slip, or down by one.
   claim every topic: Topic {
-    owed = (old @coach).rounds_owed(topic)
-    @coach.rounds_owed(topic)
+    owed = (old @progress).rounds_owed(topic)
+    @progress.rounds_owed(topic)
       == if not ends_round(before, @round) or topic != puzzle.topic() {
         owed
       } else if @round.is_perfect() {
@@ -173,9 +175,9 @@ pub fn Game.act(edit self, action: Action) {
   // Only a perfect round counts as one, and only one on new material passes a lesson.
   claim {
     ends_perfect = ends_round(before, @round) and @round.is_perfect()
-    is_pass = ends_perfect and not @coach.is_practice
+    is_pass = ends_perfect and not @is_practice()
     @perfect_rounds == old @perfect_rounds + (if ends_perfect { 1 } else { 0 })
-      and @coach.lessons_passed == (old @coach).lessons_passed + if is_pass { 1 } else { 0 }
+      and @progress.lessons_passed == (old @progress).lessons_passed + if is_pass { 1 } else { 0 }
   }
 
   // A round is counted once, as it ends. Until then it leaves no trace in the progress.
@@ -190,13 +192,13 @@ pub fn Game.act(edit self, action: Action) {
 
   // While there's trouble, every other round goes back to the topic that has waited longest.
   claim if starts_round {
-    @coach.is_practice == (not (old @coach).is_practice and @coach.troubles.size > 0)
-      and (not @coach.is_practice or @round.puzzle.topic() == (old @coach).troubles[0].topic)
+    @is_practice() == (not (old self).is_practice() and @progress.troubles.size > 0)
+      and (not @is_practice() or @round.puzzle.topic() == (old @progress).troubles[0].topic)
   } else {
-    @coach.is_practice == (old @coach).is_practice
+    @is_practice() == (old self).is_practice()
   }
 
-  claim if starts_round and not @coach.is_practice { @coach.is_in_lesson(@round.puzzle.topic()) }
+  claim if starts_round and not @is_practice() { @progress.is_in_lesson(@round.puzzle.topic()) }
 
   // No trouble waits forever. Each new round brings its turn closer, and nothing puts it off.
   claim every topic: Topic {
@@ -209,7 +211,7 @@ pub fn Game.act(edit self, action: Action) {
 
   @reply = none
   if @round.is_over() {
-    if action is :next_round { @round = Round(@coach.deal()) }
+    if action is :next_round { @round = Round(@coach.deal(@progress)) }
     return
   }
 
@@ -234,35 +236,13 @@ pub fn Game.act(edit self, action: Action) {
   if @round.is_over() {
     @rounds_played += 1
     if @round.is_perfect() { @perfect_rounds += 1 }
-    record_round(edit @coach, edit @progress, @round.puzzle.topic(), @round.is_perfect())
-  }
-}
-
-fn record_round(edit coach: Coach, edit progress: Progress, topic: Topic, was_perfect: Bool) {
-  proved require progress.lessons_passed == coach.lessons_passed
-    and progress.troubles == coach.troubles
-  proved require not coach.is_practice or coach.is_troubled_by(topic)
-  claim if (old progress).is_possible() and is_taught_by(topic, (old coach).lessons_passed) {
-    progress.is_possible()
-  }
-
-  coach.record(topic, was_perfect)
-  progress = Progress {
-    rounds: progress.rounds + 1,
-    perfect_rounds: progress.perfect_rounds + if was_perfect { 1 } else { 0 },
-    lessons_passed: coach.lessons_passed,
-    troubles: coach.troubles,
-    was_practice: coach.is_practice,
+    @progress.count_round(@round.puzzle.topic(), @round.is_perfect())
   }
 }
 
 // A line for the player to take away, or to show a teacher.
 pub fn Game.summary(self) -> Text {
   played = "Rounds played: {@rounds_played}. Perfect rounds: {@perfect_rounds}."
-  troubled = denominators_of(@coach.troubles).map(denominator => "{denominator}")
-  if troubled.is_empty() {
-    played
-  } else {
-    "{played} Denominators to practice: {troubled.join(", ")}."
-  }
+  listed = @progress.practice_list_text() else return played
+  "{played} Denominators to practice: {listed}."
 }

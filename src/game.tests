@@ -36,7 +36,7 @@ test "a round can't be skipped, and counts only once" {
   game.act(:give_up)
   expect game.rounds_played == 1 and game.perfect_rounds == 0 and game.round_number() == 1
   game.act(:next_round)
-  expect game.round_number() == 2 and game.coach.is_practice
+  expect game.round_number() == 2 and game.is_practice()
 }
 
 test "a wasted split brings its denominator back" (seed: Int) {
@@ -48,7 +48,7 @@ test "a wasted split brings its denominator back" (seed: Int) {
   game.act(:pan(:left))
   game.solve()
   game.act(:next_round)
-  expect game.coach.is_practice and game.round.puzzle.topic().denominator == denominator
+  expect game.is_practice() and game.round.puzzle.topic().denominator == denominator
 }
 
 test "calling a target unreachable costs nothing in a round that doesn't ask" {
@@ -127,9 +127,7 @@ test "coming back is like pressing Enter, wherever the sitting stopped" (
 
     back = Game.resume(seeds.1, at_verdict)
     expect back.progress == at_verdict and back.round_number() == 1 and back.perfect_rounds == 0
-    expect back.coach.lessons_passed == game.coach.lessons_passed
-    expect back.coach.troubles == game.coach.troubles
-    expect back.coach.is_practice == game.coach.is_practice
+    expect back.progress == game.progress and back.is_practice() == game.is_practice()
   }
 }
 
@@ -181,15 +179,15 @@ test "any first target is practiced until it's settled, beside the first lessons
     game.finish(false)
     for lessons_passed in 0..2 {
       game.act(:next_round)
-      expect game.coach.is_practice and game.round.puzzle.topic() == first.topic()
+      expect game.is_practice() and game.round.puzzle.topic() == first.topic()
       game.finish(true)
       game.act(:next_round)
-      expect not game.coach.is_practice and game.coach.lessons_passed == lessons_passed
+      expect not game.is_practice() and game.progress.lessons_passed == lessons_passed
       game.finish(true)
-      if game.coach.troubles.is_empty() { break }
+      if game.progress.troubles.is_empty() { break }
     }
 
-    expect game.coach.troubles.is_empty()
+    expect game.progress.troubles.is_empty()
   }
 }
 

@@ -1,6 +1,6 @@
 import ./game { game_after }
 import ./name { named }
-import ./puzzle { Kind, Topic }
+import ./puzzle { Kind }
 
 // Classes have records like this one on disk, so later versions have to go on reading and writing
 // it.

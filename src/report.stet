@@ -1,5 +1,4 @@
 // What a teacher is told about the class.
-import ./coach { denominators_of }
 import ./name { Name }
 import ./progress { Progress }
 
@@ -20,7 +19,7 @@ fn needs(class: [Entry]) -> Text {
   var learners = Map<Int, Int>()
   for entry in class {
     progress = entry.progress else continue
-    for denominator in denominators_of(progress.troubles) { learners.increment(denominator) }
+    for denominator in progress.denominators_to_practice() { learners.increment(denominator) }
   }
 
   if learners.is_empty() { return "Class needs: nothing." }

@@ -189,7 +189,7 @@ fn draw_title(game: Game, learner: Learner?) {
       learner.map(playing => game.progress.standing(playing.name)) else "Number Line Expedition"
     )
     ui.spacer()
-    practice = if game.coach.is_practice { " (practice again)" } else { "" }
+    practice = if game.is_practice() { " (practice again)" } else { "" }
     ui.label("Round {game.round_number()}{practice}   Perfect rounds: {game.perfect_rounds}")
   })
 }

@@ -5,10 +5,10 @@ part of game
 // Returns true unless the actions start twice as many rounds as there are troubles, and still leave
 // this trouble without one.
 pub fn every_trouble_comes_back(take game: Game, topic: Topic, actions: [Action]) -> Bool {
-  require game.coach.troubles.any(trouble => trouble.topic == topic)
+  require game.progress.troubles.any(trouble => trouble.topic == topic)
   claim result
 
-  limit = 2 * game.coach.troubles.size
+  limit = 2 * game.progress.troubles.size
   var rounds_started = 0
   for action in actions {
     invariant game.longest_wait(topic) is some(wait) and rounds_started + wait <= limit
@@ -29,8 +29,5 @@ pub fn coming_back_changes_nothing(take game: Game, seed: Int) -> Bool {
   saved = Progress.from_record(game.progress.to_record()) else return false
   back = Game.resume(seed, saved)
   game.act(:next_round)
-  back.progress == game.progress
-    and back.coach.lessons_passed == game.coach.lessons_passed
-    and back.coach.troubles == game.coach.troubles
-    and back.coach.is_practice == game.coach.is_practice
+  back.progress == game.progress and back.is_practice() == game.is_practice()
 }
