@@ -30,26 +30,25 @@ pub type Game {
   pub readonly rounds_played: Size = 0,
   pub readonly perfect_rounds: Size = 0,
   pub readonly progress: Progress,  // Unlike the counts above, this includes earlier sittings.
-  // A teacher set the first target. Its topic needn't be in the lessons, so no record may hold this
-  // sitting's progress.
-  pub readonly is_for_class: Bool = false,
 }
   claim @progress.lists_each_trouble_once()
   claim @round.is_over()
     or not @progress.is_practice_next()
     or @progress.place_in_line(@round.puzzle.topic()) == 0
-  // No play leads to a record that would be refused as impossible.
-  claim @is_for_class or @progress.is_possible()
-  claim @is_for_class
-    or @round.is_over()
-    or is_taught_by(@round.puzzle.topic(), @progress.lessons_passed)
+
+// Whether a record may hold this sitting's progress, now and after this round. That needn't be so
+// if a teacher set the first target, since its topic needn't be in the lessons.
+pub spec fn Game.can_be_saved(self) -> Bool {
+  @progress.is_possible()
+    and (@round.is_over() or is_taught_by(@round.puzzle.topic(), @progress.lessons_passed))
+}
 
 pub fn Game.new(seed: Int) -> Game {
   // A sitting starts with nothing played, and a fresh round from the first lesson.
   claim result.rounds_played == 0 and result.perfect_rounds == 0
   claim result.progress.lessons_passed == 0 and result.progress.troubles.is_empty()
   claim not result.is_practice() and result.progress.is_in_lesson(result.round.puzzle.topic())
-  claim result.round == Round(result.round.puzzle) and not result.is_for_class
+  claim result.round == Round(result.round.puzzle) and result.can_be_saved()
 
   Game.resume(seed, Progress())
 }
@@ -64,7 +63,6 @@ pub fn Game.starting_on(seed: Int, first: FirstTarget) -> Game {
     coach: Coach(seed, last_target: first.puzzle.target),
     round: Round(first.puzzle),
     progress: Progress(),
-    is_for_class: true,
   }
 }
 
@@ -79,7 +77,7 @@ pub fn Game.resume(seed: Int, take progress: Progress) -> Game {
     result.progress.is_in_lesson(result.round.puzzle.topic())
   }
 
-  claim result.round == Round(result.round.puzzle) and not result.is_for_class
+  claim result.round == Round(result.round.puzzle) and result.can_be_saved()
 
   var coach = Coach(seed)
   round = Round(coach.deal(progress))
@@ -207,7 +205,8 @@ pub fn Game.act(edit self, action: Action) {
     }
   }
 
-  claim @is_for_class == old @is_for_class
+  // No play leads to a record that would be refused as impossible.
+  claim if (old self).can_be_saved() { @can_be_saved() }
 
   @reply = none
   if @round.is_over() {

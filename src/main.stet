@@ -59,8 +59,8 @@ fn print_summary(app: App) {
 }
 
 fn play(take app: App) -> u8 {
-  // A target that a teacher set has no place in anyone's record.
-  proved require app.learner is none or not app.game.is_for_class
+  // Nobody is signed in to a game whose record could be refused, as with some first targets.
+  proved require app.learner is none or app.game.can_be_saved()
 
   (ending, received) = run_on_screen(edit app) catch e {
     save_on_stopping(edit app)
@@ -119,7 +119,7 @@ fn run(options: Options) -> u8 {
     if options.first is some(first) {
       app.game.round.puzzle == first.puzzle and app.learner is none
     } else {
-      not app.game.is_for_class
+      app.game.can_be_saved()
     }
   }
 

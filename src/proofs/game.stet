@@ -23,7 +23,8 @@ pub fn every_trouble_comes_back(take game: Game, topic: Topic, actions: [Action]
 
 // Returns true if stopping now, and coming back by way of the record, is like pressing Enter.
 pub fn coming_back_changes_nothing(take game: Game, seed: Int) -> Bool {
-  require game.progress.rounds > 0, not game.is_for_class
+  require game.progress.rounds > 0
+  proved require game.can_be_saved()
   claim result
 
   saved = Progress.from_record(game.progress.to_record()) else return false
