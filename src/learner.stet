@@ -6,7 +6,7 @@ import ./records
 pub data Learner {
   name: Name,
   is_new: Bool,
-  own_record: List<records.Contents> = [],  // What this sitting may save over.
+  own_versions: records.OwnVersions = records.OwnVersions(),
   has_unsaved_rounds: Bool = false,
 }
 
@@ -18,6 +18,6 @@ pub fn Learner.greeting(self) -> Text {
 // twice counts nothing twice.
 pub fn Learner.save(edit self, progress: Progress) {
   @has_unsaved_rounds = true
-  records.save(@name, progress, edit @own_record)
+  records.save(@name, progress, edit @own_versions)
   @has_unsaved_rounds = false
 }

@@ -88,12 +88,7 @@ fn play_as(name: Name, seed: Int) -> u8 {
   _lock = records.lock(name)
   saved = records.load(name)
   records.check_writable(name)
-  learner = Learner {
-    name,
-    is_new: saved is none,
-    own_record: if saved is some(record) { [record.contents] } else { [] },
-  }
-
+  learner = Learner { name, is_new: saved is none, own_versions: records.OwnVersions(saved) }
   play(App { game: Game.resume(seed, saved?.progress else Progress()), learner })
 }
 

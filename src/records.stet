@@ -12,8 +12,8 @@ import ./progress { Progress }
 const folder: Path = "records"
 const extension = ".record"
 
-pub type Contents = List<u8>
-pub data Record { contents: Contents, progress: Progress }
+type Contents = List<u8>
+pub type Record { contents: Contents, pub readonly progress: Progress }
 
 pub data AlreadyPlaying { name: Name }
 
@@ -107,46 +107,74 @@ pub fn check_writable(name: Name) {
   }
 }
 
+// The versions of a learner's record that one sitting may save over: what it last read or wrote.
+// There are several only while a failing disk leaves it unknown which was written last.
+pub type OwnVersions { versions: List<Contents> }
+
+// `loaded` is the record that the sitting signed in with, if there was one.
+pub fn OwnVersions.new(loaded: Record? = none) -> OwnVersions {
+  OwnVersions { versions: if loaded is some(record) { [record.contents] } else { [] } }
+}
+
+// Whether a save put its record in the file.
+type Outcome = written | not_written | unknown
+
+// Only this changes what a sitting owns. `found` was its own, or is none if there was no file.
+fn OwnVersions.update(edit self, found: Contents?, record: Contents, outcome: Outcome) {
+  earlier: List<Contents> = if found is some(contents) { [contents] } else { @versions }
+  @versions = match outcome {
+    :not_written => earlier
+    :written => [record]
+    :unknown => earlier + [record]
+  }
+}
+
 // Replaces the record in one step, so a crash or a reader finds the old one or the new.
 //
 // The lock is lost if the folder is replaced, and doesn't keep a teacher out. So this replaces only
-// `own`, which is what the sitting last read or wrote, and keeps that up to date. It has several
-// contents only while a failing disk leaves it unknown which was written last.
-pub fn save(name: Name, progress: Progress, edit own: List<Contents>) {
+// what the sitting owns, and keeps that up to date.
+pub fn save(name: Name, progress: Progress, edit own: OwnVersions) {
   // It saves over nothing but its own, and never comes to own what someone else wrote.
   claim never uses files except [files.read, Snapshot.replace_if_unchanged]
   claim before Snapshot.replace_if_unchanged(replaced, path, _, _) {
-    path == path_of(name) and (replaced.bytes is not some(found) or (old own).has(found))
+    path == path_of(name) and (replaced.bytes is not some(found) or (old own).versions.has(found))
   }
 
-  claim every kept in own { (old own).has(kept) or kept == progress.to_record().bytes }
+  claim every kept in own.versions {
+    (old own).versions.has(kept) or kept == progress.to_record().bytes
+  }
+
   claim if succeeds {
-    own.size == 1
-      and own[0] == progress.to_record().bytes
-      and any Snapshot.replace_if_unchanged(_, _, record, _) returned _ { record == own[0] }
+    own.versions.size == 1
+      and own.versions[0] == progress.to_record().bytes
+      and any Snapshot.replace_if_unchanged(_, _, record, _) returned _ {
+        record == own.versions[0]
+      }
   }
 
   found = contents_of(name)
-  if found is some(contents) {
-    if not own.has(contents) { fail Changed { name } }
-    own = [contents]
-  }
+  if found is some(contents) and not own.versions.has(contents) { fail Changed { name } }
 
   record = progress.to_record().into_bytes()
-  Snapshot { bytes: found }.replace_if_unchanged(path_of(name), record) catch e {
+  (outcome, failure) = write(name, found, record)
+  own.update(found, record, outcome)
+  if failure is some(e) {
     if e.reason is :changed { fail Changed { name } }
-
-    // A save can fail after its rename, and the next try mustn't take that for a change.
-    left = contents_of(name) catch _ {
-      own.push(record)
-      fail e
-    }
-
-    if left == record { own = [record] }
     fail e
   }
+}
 
-  own = [record]
+// Replaces `found` with `record`. Returns how that went, and any failure.
+fn write(name: Name, found: Contents?, record: Contents) -> (Outcome, io.Error?) {
+  Snapshot { bytes: found }.replace_if_unchanged(path_of(name), record) catch e {
+    if e.reason is :changed { return (:not_written, e) }
+
+    // A write can fail after its rename, and the next save mustn't take that for a change.
+    now = contents_of(name) catch _ { return (:unknown, e) }
+    return (if now == record { :written } else { :not_written }, e)
+  }
+
+  (:written, none)
 }
 
 // Returns the learners who have a record, good or bad. It takes no lock, and changes nothing.

@@ -11,7 +11,7 @@ test "a learner has no record until one is saved, and each has their own" {
 
   _lock = lock(ana)
   expect load(ana) is none
-  var own = List<Contents>()
+  var own = OwnVersions()
   for results in [[true, false], [false, false]] {
     played = game_after(3, results).progress
     save(ana, played, edit own)
@@ -30,7 +30,7 @@ test "a lock keeps out just that learner, and just while it's held" {
 test "a bad record isn't taken for a new learner, or overwritten" {
   (bo, played) = (named("bo"), game_after(3, [false]).progress)
   _lock = lock(bo)
-  var own = List<Contents>()
+  var own = OwnVersions()
   save(named("ana"), played, edit own)  // So bo's sitting would own what a link leads to.
   damage = each("empty", "garbage", "denied", "folder", "link", "broken link")
   match damage {
@@ -60,7 +60,7 @@ test "a bad record isn't taken for a new learner, or overwritten" {
 test "the check at sign-in leaves no trace, and passes on a disk with no room even for a name" {
   ana = named("ana")
   _lock = lock(ana)
-  var own = List<Contents>()
+  var own = OwnVersions()
   if each(false, true) { save(ana, after_rounds(1), edit own) }
   before = copy Fs.files
   if each(false, true) { Disk.draft.answer_next(:failed(:full)) }
@@ -73,7 +73,7 @@ fn after_rounds(count: Size) -> Progress { game_after(3, List.filled(count, fals
 test "wherever a save fails, the next one replaces what it left, but nobody else's record" {
   ana = named("ana")
   _lock = lock(ana)
-  var own = List<Contents>()
+  var own = OwnVersions()
   save(ana, after_rounds(1), edit own)
 
   // The disk fails once, or else stays away for the rest of that save.
