@@ -27,7 +27,7 @@ pub data BadRecord { name: Name, reason: system.FsError? }
 pub BadRecord is Shown {
   fn text(self) -> Text {
     why = if @reason is some(reason) { "{reason}" } else { "it's damaged" }
-    "{shown_path(@name)} can't be read: {why}"
+    "{path_of(@name).display()} can't be read: {why}"
   }
 }
 
@@ -48,12 +48,11 @@ pub Unwritable is Shown {
 pub data Changed { name: Name }
 
 pub Changed is Shown {
-  fn text(self) -> Text { "{shown_path(@name)} changed during the sitting" }
+  fn text(self) -> Text { "{path_of(@name).display()} changed during the sitting" }
 }
 
 fn file_name(name: Name) -> Text { "{name}{extension}" }
 fn path_of(name: Name) -> Path { "{folder}/{file_name(name)}" }
-fn shown_path(name: Name) -> Text { "{folder.display()}/{file_name(name)}" }
 
 // Keeps this learner's other sittings out until the result is dropped, or the program is killed.
 pub fn lock(name: Name) -> io.File {
@@ -90,8 +89,6 @@ pub fn load(name: Name) -> Record? {
   Record { contents, progress }
 }
 
-type TrialOver {}
-
 // Fails unless this learner's record could be saved, given room on the disk. It changes no record.
 pub fn check_writable(name: Name) {
   // The trial below would blame the record for this.
@@ -99,12 +96,26 @@ pub fn check_writable(name: Name) {
     fail Unwritable { path: folder.display(), reason }
   }
 
-  // A save that's begun and then dropped meets the same refusals as a real one.
-  io.save_with(path_of(name), fill: _ => fail TrialOver {}) catch e {
-    if e is io.Error { reason, .. } and reason is not :full {
-      fail Unwritable { path: shown_path(name), reason }
+  path = path_of(name)
+  if refusal_to_save(path) is some(reason) and reason is not :full {
+    fail Unwritable { path: path.display(), reason }
+  }
+}
+
+// `io.save_with` replaces the file unless its `fill` fails, so failing with this is how a trial
+// backs out. It means that the save got as far as writing, and never leaves `refusal_to_save`.
+type TrialOver {}
+
+// Begins a save and drops it, which meets the same refusals as a real one and leaves no trace.
+fn refusal_to_save(path: Path) -> system.FsError? {
+  io.save_with(path, fill: _ => fail TrialOver {}) catch e {
+    match e {
+      TrialOver(_) => {}
+      io.Error(refusal) => return refusal.reason
     }
   }
+
+  none
 }
 
 // The versions of a learner's record that one sitting may save over: what it last read or wrote.
