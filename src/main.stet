@@ -8,6 +8,7 @@ import system
 import terminal
 import unix
 import extra/term_ui as ui
+import ./app { App }
 import ./first_target { FirstTarget }
 import ./game { Game }
 import ./learner { Learner }
@@ -15,7 +16,7 @@ import ./name { Name }
 import ./progress { Progress }
 import ./records
 import ./report { Entry }
-import ./view { App }
+import ./view
 
 // A game of finding fractions and decimals on a number line.
 data Options {

@@ -2,6 +2,7 @@
 import extra/term_ui as ui
 import extra/tui { Style }
 import ./advice
+import ./app { App }
 import ./chart
 import ./game { Action, Game }
 import ./help
@@ -26,15 +27,6 @@ const faint = Style { dim: true }
 
 // Reversed, so that it stands out without color too.
 const urgent = Style { color: :yellow, bold: true, reverse: true }
-
-pub data App {
-  game: Game,
-  learner: Learner? = none,
-  shows_help: Bool = true,
-  asks_to_quit: Bool = false,
-}
-
-pub fn App.has_unsaved_rounds(self) -> Bool { @learner?.has_unsaved_rounds else false }
 
 pub fn show(edit app: App) {
   // It quits only from the question, and no answer to the question changes the game.
@@ -65,15 +57,6 @@ pub fn show(edit app: App) {
   }
 
   if is_typed('q') { app.asks_to_quit = true }
-}
-
-// A round is saved by the key that ends it, so that's done before its verdict can be painted.
-fn App.act(edit self, action: Action) {
-  rounds_before = @game.rounds_played
-  @game.act(action)
-  if @game.rounds_played > rounds_before and edit @learner is some(learner) {
-    learner.save(@game.progress) catch _ {}  // Play goes on, under a warning.
-  }
 }
 
 fn take_answer(edit asks_to_quit: Bool) {
