@@ -103,43 +103,51 @@ fn is_typed(key: Char) -> Bool {
   ui.is_pressed(:char(key)) or ui.is_pressed(:char(key.upper_ascii()))
 }
 
+// Draws the instructions or the round, and places all three notices. In a window so small that they
+// overlap, the later one covers the earlier.
 fn draw_screen(app: App, columns: Size, rows: Size) {
+  unsaved_warning = "Progress isn't being saved."
   is_small = columns < min_columns or rows < min_rows
-  if app.shows_help { draw_help(app, is_small) } else { draw(app, columns) }
-  if app.asks_to_quit {
-    ui.overlay(:bottom_left, width: :fill, () => {
-      ui.text("Quit? Press y to quit, or any other key to keep playing.", style: urgent)
+  if app.shows_help {
+    // The warning goes on the page's blank first row. In a small window the top row is kept for the
+    // request to enlarge it, so both start a row lower.
+    if app.has_unsaved_rounds() {
+      if is_small { ui.label("") }
+      placement: ui.Placement = if is_small { :below } else { :top_left }
+      ui.overlay(placement, width: :fill, () => ui.label(unsaved_warning, style: urgent))
+    }
+
+    help.draw(app.learner?.greeting())
+  } else {
+    draw_goal_and_line(app)
+    padded(() => {
+      // The warning comes just above the verdict, so a window that has room for that shows it too.
+      if app.has_unsaved_rounds() { ui.label(unsaved_warning, style: urgent) } else { ui.label("") }
+      draw_below_line(app.game, columns)
     })
+  }
+
+  if app.asks_to_quit {
+    ui.overlay(
+      :bottom_left,
+      width: :fill,
+      () => ui.text("Quit? Press y to quit, or any other key to keep playing.", style: urgent),
+    )
   }
 
   if is_small {
-    ui.overlay(:top_left, width: :fill, () => {
-      ui.label("Enlarge the window to {min_columns} by {min_rows}.", style: urgent)
-    })
+    ui.overlay(
+      :top_left,
+      width: :fill,
+      () => ui.label("Enlarge the window to {min_columns} by {min_rows}.", style: urgent),
+    )
   }
 }
 
-fn warn_of_unsaved_rounds() { ui.label("Progress isn't being saved.", style: urgent) }
-
-// The warning goes on the page's blank first row. In a small window, they both move down a row, to
-// make way for the request to enlarge it.
-fn draw_help(app: App, is_small: Bool) {
-  if app.has_unsaved_rounds() {
-    if is_small { ui.label("") }
-    ui.overlay(:top_left, width: :fill, () => {
-      if is_small { ui.label("") }
-      warn_of_unsaved_rounds()
-    })
-  }
-
-  help.draw(app.learner?.greeting())
-}
-
-fn draw(app: App, columns: Size) {
-  game = app.game
-  round = game.round
+fn draw_goal_and_line(app: App) {
+  round = app.game.round
   padded(() => {
-    draw_title(game, app.learner)
+    draw_title(app.game, app.learner)
     draw_goal(round)
     ui.label("")
   })
@@ -151,17 +159,16 @@ fn draw(app: App, columns: Size) {
   }
 
   ui.canvas((edit frame) => chart.draw(edit frame, round.line, options))
-  padded(() => {
-    // This comes just above the verdict, so a window that has room for that shows it too.
-    if app.has_unsaved_rounds() { warn_of_unsaved_rounds() } else { ui.label("") }
-    draw_status(round)
-    ui.separator()
-    ui.column(
-      height: if columns >= min_columns { :fixed(message_rows) } else { :fit },
-      () => draw_message(game),
-    )
-    ui.text(key_line(round), style: faint)
-  })
+}
+
+fn draw_below_line(game: Game, columns: Size) {
+  draw_status(game.round)
+  ui.separator()
+  ui.column(
+    height: if columns >= min_columns { :fixed(message_rows) } else { :fit },
+    () => draw_message(game),
+  )
+  ui.text(key_line(game.round), style: faint)
 }
 
 fn padded(children: fn()) { ui.column(height: :fit, padding: (1, 0), children: children) }
