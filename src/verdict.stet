@@ -17,63 +17,53 @@ pub data Verdict { headline: Text, details: List<Text> }
 pub fn Verdict.of(round: Round) -> Verdict? {
   claim (result is not none) == round.is_over()
 
-  // It reads as perfect just when it's scored as perfect.
+  // Each phrase that judges the round is said just when it's true. So the headline begins "Right!"
+  // or ends "Perfect!" just when the round is scored as perfect.
   claim if result is some(verdict) {
-    (verdict.headline.starts_with("Right!") or verdict.headline.ends_with("Perfect!"))
-      == round.is_perfect()
-  }
-
-  // The headline says "Right" just for a right call, and "Perfect!" just for a perfect find.
-  claim if result is some(verdict) {
-    verdict.headline.starts_with("Right") == (round.outcome == :spotted)
-      and verdict.headline.starts_with("Found it") == (round.outcome == :found)
-      and verdict.headline.ends_with("Perfect!") == (round.outcome == :found and round.is_perfect())
-  }
-
-  // A find is said to be by a shortest route just when it had no split to spare, help or no help.
-  claim if result is some(verdict) {
-    verdict.headline.starts_with("Found it by a shortest route")
-      == (round.outcome == :found and round.puzzle.shortest?.size == round.splits_made)
+    said = verdict.headline
+    is_right_call = round.outcome == :spotted
+    is_find = round.outcome == :found
+    said.starts_with("Right") == is_right_call
+      and said.starts_with("Right!") == (is_right_call and round.is_perfect())
+      and said.starts_with("Found it") == is_find
+      and said.starts_with("Found it by a shortest route")
+        == (is_find and round.puzzle.shortest?.size == round.splits_made)
+      and said.ends_with("Perfect!") == (is_find and round.is_perfect())
   }
 
   outcome = try round.outcome
-  puzzle = round.puzzle
-  best = puzzle.shortest else {
-    start = match outcome {
-      :spotted if round.had_help => "Right, with some help. No"
-      :spotted => "Right! No"
-      else => "No"
-    }
-
-    return Verdict {
-      headline: "{start} tick can ever land on {puzzle.in_figures()} with these splits.",
-      details: [why_unreachable(puzzle), names(round)],
-    }
-  }
-
-  var details = List<Text>()
-  if outcome is :found { details.push("Your route: {own_route(round)}.") }
-  details.push(
-    "Shortest:   {best.size.with_noun("split", "splits")} ({split.list(best)}){why(puzzle, best)}."
-  )
-  details.push(names(round))
-  Verdict { headline: headline(round, outcome, best), details }
+  Verdict { headline: headline(round, outcome), details: details(round) }
 }
 
-fn headline(round: Round, outcome: Outcome, best: [Split]) -> Text {
-  claim not result.starts_with("Right!")
-
-  if outcome is :shown { return "Here it is." }
-  extra = round.splits_made - best.size
-  if extra > 0 {
-    return "Found it, in {extra.with_noun("split", "splits")} more than it needs."
+fn headline(round: Round, outcome: Outcome) -> Text {
+  best = round.puzzle.shortest else {
+    out_of_reach = "No tick can ever land on {round.puzzle.in_figures()} with these splits."
+    return match outcome {
+      :spotted if round.had_help => "Right, with some help. {out_of_reach}"
+      :spotted => "Right! {out_of_reach}"
+      else => out_of_reach
+    }
   }
 
-  if round.had_help {
-    "Found it by a shortest route, with some help."
-  } else {
-    "Found it by a shortest route. Perfect!"
+  spare = round.splits_made - best.size
+  match outcome {
+    :shown => "Here it is."
+    _ if spare > 0 => "Found it, in {spare.with_noun("split", "splits")} more than it needs."
+    _ if round.had_help => "Found it by a shortest route, with some help."
+    else => "Found it by a shortest route. Perfect!"
   }
+}
+
+fn details(round: Round) -> List<Text> {
+  puzzle = round.puzzle
+  best = puzzle.shortest else return [why_unreachable(puzzle), names(round)]
+  var lines = List<Text>()
+  if round.outcome == :found { lines.push("Your route: {own_route(round)}.") }
+  lines.push(
+    "Shortest:   {best.size.with_noun("split", "splits")} ({split.list(best)}){why(puzzle, best)}."
+  )
+  lines.push(names(round))
+  lines
 }
 
 fn own_route(round: Round) -> Text {
