@@ -55,6 +55,21 @@ test "a seed repeats the targets after the teacher's" with scenarios {
   })
 }
 
+test "the example in README.md runs as shown" with scenarios {
+  scenarios.run(main.main, autostart: false, () => {
+    var sitting = Sitting("--first 7/12")
+    expect goal(sitting.press("\r")) == "Find 7/12 (seven twelfths)."
+    message = sitting.press("2{right_arrow}23").lines()[18..22].map(row => "{row.trim()}")
+    expect message == [
+      perfect_find,
+      "Your route: 3 splits (2, 2, 3).",
+      "Shortest:   3 splits (2, 2, 3), because 2 × 2 × 3 = 12.",
+      "Same point: 7/12 = 0.58333... (the 3 repeats forever)",
+    ]
+    expect sitting.quit("") == ["Rounds played: 1. Perfect rounds: 1."]
+  })
+}
+
 test "a perfect round on the teacher's fraction leads to lesson 2, and makes no file"
     with scenarios {
   scenarios.run(main.main, autostart: false, () => {
