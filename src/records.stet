@@ -128,12 +128,12 @@ pub fn OwnVersions.new(loaded: Record? = none) -> OwnVersions {
 }
 
 // Whether a save put its record in the file.
-type Outcome = written | not_written | unknown
+type WriteStatus = written | not_written | unknown
 
 // Only this changes what a sitting owns. `found` was its own, or is none if there was no file.
-fn OwnVersions.update(edit self, found: Contents?, record: Contents, outcome: Outcome) {
+fn OwnVersions.update(edit self, found: Contents?, record: Contents, status: WriteStatus) {
   earlier: List<Contents> = if found is some(contents) { [contents] } else { @versions }
-  @versions = match outcome {
+  @versions = match status {
     :not_written => earlier
     :written => [record]
     :unknown => earlier + [record]
@@ -167,8 +167,8 @@ pub fn save(name: Name, progress: Progress, edit own: OwnVersions) {
   if found is some(contents) and not own.versions.has(contents) { fail Changed { name } }
 
   record = progress.to_record().into_bytes()
-  (outcome, failure) = write(name, found, record)
-  own.update(found, record, outcome)
+  (status, failure) = write(name, found, record)
+  own.update(found, record, status)
   if failure is some(e) {
     if e.reason is :changed { fail Changed { name } }
     fail e
@@ -176,7 +176,7 @@ pub fn save(name: Name, progress: Progress, edit own: OwnVersions) {
 }
 
 // Replaces `found` with `record`. Returns how that went, and any failure.
-fn write(name: Name, found: Contents?, record: Contents) -> (Outcome, io.Error?) {
+fn write(name: Name, found: Contents?, record: Contents) -> (WriteStatus, io.Error?) {
   Snapshot { bytes: found }.replace_if_unchanged(path_of(name), record) catch e {
     if e.reason is :changed { return (:not_written, e) }
 
