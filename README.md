@@ -73,7 +73,7 @@ Move or restore records only while nobody is playing, because a change is only n
 - `--first` takes just the fractions in its range, and play starts on that one, with nobody signed in.
 - The game quits only from its question, and no answer to that changes the game. Ctrl-C and signals aren't covered.
 - A record reads back unchanged, and a sitting that starts from it has the same lesson, practice list and turn for practice. Signing in takes the learner's lock before it reads their record.
-- A finished round is counted once. It's then either saved under that learner's name, or marked as unsaved.
+- A finished round is counted once. If a learner is signed in, it's then either saved under their name or marked as unsaved.
 - A save asks to replace a record only if it's missing, or holds what the sitting counts as its own.
 
 ## What's only tested
