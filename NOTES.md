@@ -47,6 +47,7 @@ None.
 - The learner's line, as in the report, follows the summary. It includes rounds that couldn't be saved, and has no "To practice" if the list is empty.
 
 ### Records
+- A round is saved before its verdict shows, and a new learner has no record until then.
 - After a failed save, play goes on under the warning. The save is tried again after each round and on stopping, even by Ctrl-C or a signal, and success clears the warning. If the last try fails, the reason goes to standard error, and status 0 becomes 1. Other statuses stay.
 - A save replaces only the record that this sitting last read or wrote, compared byte for byte, or makes one if there's none. Other contents, good or bad, make it a failed save. What a save wrote before it failed counts as the sitting's own.
 - A bad record is one that's unreadable, cut short or impossible, or isn't a plain file. Impossible means that it has no rounds, has a topic that's listed twice or isn't from the lessons so far, or fails some simple checks of its counts against each other and the practice list.
@@ -56,5 +57,5 @@ None.
 ### The report
 - Learners are sorted by name, with digits first. In "Class needs", a learner counts once for each denominator. Most learners come first, and then the smaller denominator. If nobody has trouble, it's "Class needs: nothing."
 - With no `records`, or no record in it, the report is only "No learners yet." Files that aren't named as records, such as `Ana.record`, are ignored.
-- A bad record gives "bo: the record can't be read.", counts for nothing and makes the status 1. If `records` itself can't be read, that's said on standard error, with status 1 and nothing else printed.
+- A bad record gives "bo: the record can't be read.", counts for nothing and makes the status 1. If `records` itself can't be read, or is a link that leads nowhere, that's said on standard error, with status 1 and nothing else printed.
 - The report needs no terminal, and changes nothing.
